@@ -1,0 +1,19 @@
+# Notes
+
+## Open questions
+- **May a value just under a boundary print as the boundary?** SPEC.md says that it "stays under
+  it". We take that to be about which range applies. With steps of 0.5 below 5 g, 4.9 g gets that
+  range's rule and prints as 5.0 g, since that's the nearest step. It's never looked up or rounded
+  again. A table that wants the printed number to stay below 5 can round that range down.
+- **What is the declared amount of "less than 1 g", when a percentage is based on it?** SPEC.md
+  doesn't say, and we don't guess. The table gives the number that the wording counts as, or else
+  the percentage is a missing rule.
+
+## Rules that must always hold
+1. My amount gets the rule of the one range that it's in before any rounding, however close it is to
+   a boundary.
+2. Each figure is rounded once, to my step and with ties going my way. No digit is lost before that.
+3. A percentage comes from the basis that my version names, and never from the other one.
+4. Only the version that I name is used.
+5. If a rule is missing, I get an error, and never a guess or a part of a label.
+6. An amount in one unit is never rounded by the rules for another.
