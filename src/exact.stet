@@ -1,0 +1,76 @@
+// Numbers that are 0 or more, of any size and precision. Nothing here rounds.
+import big { Nat }
+import system
+
+// A number in decimal notation. 2.50 has the digits 250, and 2 places.
+pub data Numeral { digits: Nat, places: Size }
+
+// Any amount, including one such as 10/3 that no Numeral can hold. It isn't kept in lowest terms,
+// so use `compare` and not `==`.
+pub data Fraction { numerator: Nat, denominator: Nat } where not denominator.is_zero()
+
+// What a number means in a claim: `top` divided by `bottom`.
+pub spec data Ratio { top: Int, bottom: Int }
+
+pub spec fn Numeral.value(self) -> Ratio {
+  Ratio { top: @digits.value(), bottom: big.power(10, @places) }
+}
+
+pub spec fn Fraction.value(self) -> Ratio {
+  Ratio { top: @numerator.value(), bottom: @denominator.value() }
+}
+
+pub spec fn Ratio.is_below(self, other: Ratio) -> Bool { @top * other.bottom < other.top * @bottom }
+
+// Reads digits with an optional decimal point, such as 12, 0.50 or .5.
+pub fn Numeral.read(text: Str) -> Numeral? {
+  (whole, after_point) = text.cut('.')
+  if after_point == "" { return none }
+  decimals = after_point else ""
+  digits = try Nat.parse_decimal("{whole}{decimals}", system.no_limit)
+  Numeral { digits, places: decimals.size }
+}
+
+// Writes the number with all of its places.
+pub fn Numeral.text(self) -> Text {
+  if @places == 0 { return @digits.decimal() }
+  padded = @digits.decimal().pad_start(@places + 1, '0')
+  point = padded.size - @places
+  "{padded[..point]}.{padded[point..]}"
+}
+
+pub fn Numeral.fraction(self) -> Fraction {
+  claim result.value() == @value()
+
+  Fraction { numerator: @digits, denominator: Nat.from_u64(10).pow(@places) }
+}
+
+// Reads a numeral, or one numeral divided by another, such as 12.5/3.
+pub fn Fraction.read(text: Str) -> Fraction? {
+  (before_slash, after_slash) = text.cut('/')
+  dividend = try Numeral.read(before_slash)
+  divisor_text = after_slash else return dividend.fraction()
+  divisor = try Numeral.read(divisor_text)
+  if divisor.digits.is_zero() { return none }
+  dividend.fraction().divided_by(divisor.fraction())
+}
+
+pub fn Fraction.divided_by(self, divisor: Fraction) -> Fraction {
+  require not divisor.numerator.is_zero()
+
+  claim result.value().top == @value().top * divisor.value().bottom
+  claim result.value().bottom == @value().bottom * divisor.value().top
+
+  Fraction {
+    numerator: @numerator.mul(divisor.denominator),
+    denominator: @denominator.mul(divisor.numerator),
+  }
+}
+
+// Returns -1, 0 or 1, as this number is less than, equal to or greater than `other`.
+pub fn Fraction.compare(self, other: Fraction) -> Int {
+  claim (result < 0) == @value().is_below(other.value())
+  claim (result > 0) == other.value().is_below(@value())
+
+  @numerator.mul(other.denominator).compare(other.numerator.mul(@denominator))
+}
