@@ -1,0 +1,59 @@
+// Rounding to a multiple of a step. This is the only place where a number loses precision.
+import big { Nat }
+import ./exact { Fraction, Numeral, Ratio }
+
+// Where a number goes if it's halfway between two multiples. `even` picks the one that's an even
+// number of steps.
+pub type Ties = up | down | even
+
+pub type Direction = nearest(Ties) | up | down
+
+pub data Rounding { step: Numeral, direction: Direction } where not step.digits.is_zero()
+
+// Whether `rounded` is what this rounding makes of `exact`.
+pub spec fn Rounding.gives(self, exact: Ratio, rounded: Numeral) -> Bool {
+  // The step and the amount that was added, over one denominator.
+  step = @step.digits.value() * exact.bottom
+  added = rounded.digits.value() * exact.bottom - exact.top * @step.value().bottom
+
+  is_even = (rounded.digits.value() / @step.digits.value()) % 2 == 0
+  is_close = match @direction {
+    :up => 0 <= added < step
+    :down => -step < added <= 0
+    :nearest(:up) => -step < 2 * added <= step
+    :nearest(:down) => -step <= 2 * added < step
+    :nearest(:even) => -step < 2 * added < step or (is_even and -step <= 2 * added <= step)
+  }
+
+  rounded.places == @step.places and rounded.digits.value() % @step.digits.value() == 0 and is_close
+}
+
+// Returns a multiple of the step, with as many decimal places as the step has.
+pub fn Rounding.apply(self, exact: Fraction) -> Numeral {
+  claim @gives(exact.value(), result)
+
+  // A number that's already a multiple of the step is never changed.
+  claim if exact.divided_by(@step.fraction()) returns steps {
+    if steps.value().top % steps.value().bottom == 0 {
+      not result.value().is_below(exact.value()) and not exact.value().is_below(result.value())
+    }
+  }
+
+  count = whole_number(exact.divided_by(@step.fraction()), @direction)
+  Numeral { digits: count.mul(@step.digits), places: @step.places }
+}
+
+fn whole_number(exact: Fraction, direction: Direction) -> Nat {
+  dividend = exact.numerator.to_integer()
+  quotient = dividend.div_rounded(exact.denominator.to_integer(), mode(direction))
+    else panic("a denominator is never 0")
+  quotient.magnitude
+}
+
+table mode(direction: Direction) -> Round {
+  :up             => :up
+  :down           => :down
+  :nearest(:up)   => :half_up
+  :nearest(:down) => :half_down
+  :nearest(:even) => :half_even
+}
