@@ -1,6 +1,29 @@
 // Shorthand that the tests share.
 import ./exact { Fraction, Numeral }
+import ./ranges { Boundary, Range }
+import ./rounding { Rounding }
+import ./scales { Row, Rule, Scale }
 
 pub fn numeral(text: Str) -> Numeral { Numeral.read(text) else panic("not a numeral") }
 
 pub fn fraction(text: Str) -> Fraction { Fraction.read(text) else panic("not a fraction") }
+
+pub fn nearest(step: Str) -> Rule {
+  :round(Rounding { step: numeral(step), direction: :nearest(:up) }, :kept)
+}
+
+// A row for the numbers from `low` up to, but not including, `high`.
+pub fn row(low: Str, high: Str, take rule: Rule) -> Row {
+  range = Range {
+    low: Boundary { at: fraction(low), is_included: true },
+    high: Boundary { at: fraction(high), is_included: false },
+  }
+
+  Row { range, rule }
+}
+
+pub fn scale_of(rows: [Row]) -> Scale {
+  var scale = Scale.new()
+  for each_row in rows { scale.add(each_row) }
+  scale
+}

@@ -1,0 +1,66 @@
+// A scale turns an exact number into a figure, by the rule of the range that the number is in.
+import ./exact { Fraction, Numeral, Ratio }
+import ./figures { Figure, Wording, Zeros }
+import ./ranges { Range }
+import ./rounding { Rounding }
+
+pub type Rule = round(Rounding, Zeros) | fixed(Numeral) | say(Wording)
+
+pub data Row { range: Range, rule: Rule }
+
+// The rows may be in any order, and may leave gaps.
+pub type Scale { pub readonly rows: List<Row> = [] }
+  // No number has two rules.
+  claim every number: Fraction { @rows.count(row => row.range.covers(number.value())) <= 1 }
+
+pub table RowError | message: Str {
+  empty_range      | "no number is in this range"
+  overlap          | "this range overlaps an earlier one"
+}
+
+pub spec fn Rule.gives(self, exact: Ratio, figure: Figure) -> Bool {
+  match self {
+    :round(rounding, zeros) =>
+      figure is :number(rounded, shown) and rounding.gives(exact, rounded) and shown == zeros
+    :fixed(number) => figure == :number(number, :kept)
+    :say(wording) => figure == :wording(wording)
+  }
+}
+
+pub spec fn Scale.covers(self, exact: Ratio) -> Bool {
+  any row in @rows { row.range.covers(exact) }
+}
+
+// Whether `figure` comes from `exact` by the rule of a range that `exact` itself is in.
+pub spec fn Scale.gives(self, exact: Ratio, figure: Figure) -> Bool {
+  any row in @rows { row.range.covers(exact) and row.rule.gives(exact, figure) }
+}
+
+pub fn Scale.new() -> Scale { Scale {} }
+
+pub fn Scale.add(edit self, take row: Row) {
+  claim @rows == if succeeds { old @rows + [old row] } else { old @rows }
+
+  if row.range.is_empty() { fail RowError.empty_range }
+  if @rows.any(earlier => earlier.range.overlaps(row.range)) { fail RowError.overlap }
+  @rows.push(row)
+}
+
+// Returns none if no range has this number.
+pub fn Scale.figure_for(self, exact: Fraction) -> Figure? {
+  claim (result is not none) == @covers(exact.value())
+  claim if result is some(figure) { @gives(exact.value(), figure) }
+
+  row = try @rows.first_where(row => row.range.contains(exact))
+  row.rule.apply(exact)
+}
+
+fn Rule.apply(self, exact: Fraction) -> Figure {
+  claim @gives(exact.value(), result)
+
+  match self {
+    :round(rounding, zeros) => :number(rounding.apply(exact), zeros)
+    :fixed(number) => :number(number, :kept)
+    :say(wording) => :wording(wording)
+  }
+}

@@ -1,0 +1,38 @@
+import ./helpers { fraction, nearest, numeral, row, scale_of }
+
+// Its rows are out of order, and there's a gap from 50 to 60.
+fn sample() -> Scale {
+  scale_of([
+    row("60", "100", nearest("10")),
+    row("0", "0.5", :fixed(numeral("0"))),
+    row("0.5", "1", :say(Wording { text: "less than 1" })),
+    row("1", "5", nearest("0.5")),
+    row("5", "50", nearest("2")),
+  ])
+}
+
+fn printed(exact: Str) -> Text? { sample().figure_for(fraction(exact))?.text("") }
+
+test "a number just under a boundary gets the lower range's rule" {
+  expect printed("0.49999999999999999999") == "0"
+  expect printed("0.5") == "less than 1"
+  expect printed("0.99999999999999999999") == "less than 1"
+  expect printed("1") == "1.0"
+}
+
+test "a number that rounds onto a boundary isn't rounded again by the next range" {
+  expect printed("4.9") == "5.0"
+  expect printed("5") == "6"
+}
+
+test "a number in no range has no figure" {
+  expect printed(each("50", "59.9", "100")) is none
+  expect Scale.new().figure_for(fraction("0")) is none
+}
+
+test "an empty or overlapping range is refused" {
+  var scale = sample()
+  expect scale.add(row("55", "55", nearest("1"))) fails :empty_range
+  expect scale.add(row("49.9", "60", nearest("1"))) fails :overlap
+  expect scale.add(row("50", "60", nearest("1"))) succeeds
+}
