@@ -67,6 +67,15 @@ pub fn Fraction.divided_by(self, divisor: Fraction) -> Fraction {
   }
 }
 
+pub fn Fraction.percent_of(self, whole: Fraction) -> Fraction {
+  require not whole.numerator.is_zero()
+
+  claim result.value().top == 100 * @value().top * whole.value().bottom
+  claim result.value().bottom == @value().bottom * whole.value().top
+
+  Fraction { ..self, numerator: @numerator.mul(Nat.from_u64(100)) }.divided_by(whole)
+}
+
 // Returns -1, 0 or 1, as this number is less than, equal to or greater than `other`.
 pub fn Fraction.compare(self, other: Fraction) -> Int {
   claim (result < 0) == @value().is_below(other.value())

@@ -10,6 +10,14 @@ pub data Wording { text: Text, counts_as: Numeral? = none }
 
 pub type Figure = number(Numeral, Zeros) | wording(Wording)
 
+// The number that the figure declares, which wording may lack.
+pub fn Figure.number_declared(self) -> Numeral? {
+  match self {
+    :number(number, _) => number
+    :wording(wording) => wording.counts_as
+  }
+}
+
 // `suffix` follows a number, as " g" or "%" does. Wording is printed just as it was given.
 pub fn Figure.text(self, suffix: Str) -> Text {
   match self {

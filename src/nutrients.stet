@@ -1,0 +1,99 @@
+// One nutrient's rules in one version, and the values that they declare for an amount.
+import ./exact { Fraction, Numeral, Ratio }
+import ./figures { Figure }
+import ./scales { Scale }
+
+// A nutrient with no `daily_value` has no percentage on the label.
+pub data Nutrient { unit: Text, amounts: Scale, daily_value: DailyValue? }
+
+// Which amount a percentage is worked out from.
+pub type Basis = exact | declared
+
+// `reference` is the daily reference amount, in the nutrient's unit.
+pub data DailyValue { reference: Numeral, basis: Basis, percents: Scale }
+  where not reference.digits.is_zero()
+
+// An exact amount per serving.
+pub data Amount { quantity: Fraction, unit: Text }
+
+pub data Declaration { amount: Figure, unit: Text, percent: Figure? }
+
+pub type MissingRule = for_unit(expected: Text) | for_amount | for_wording | for_percent
+
+pub MissingRule is Shown {
+  fn text(self) -> Text {
+    match self {
+      :for_unit(expected) => "the amount has to be in {expected}"
+      :for_amount => "no range covers the amount"
+      :for_wording =>
+        "the percentage is based on the declared amount, but its wording has no number"
+      :for_percent => "no range covers the percentage"
+    }
+  }
+}
+
+pub fn Declaration.amount_text(self) -> Text { @amount.text(" {@unit}") }
+
+pub fn Declaration.percent_text(self) -> Text? { @percent?.text("%") }
+
+// The unrounded percentage, or none if its basis is wording that counts as no number.
+pub spec fn DailyValue.exact_percent(self, exact: Ratio, declared: Figure) -> Ratio? {
+  part = match (@basis, declared) {
+    (:exact, _) => exact
+    (:declared, :number(number, _)) => number.value()
+    (:declared, :wording(wording)) => (try wording.counts_as).value()
+  }
+
+  whole = @reference.value()
+  Ratio { top: 100 * part.top * whole.bottom, bottom: part.bottom * whole.top }
+}
+
+// Whether these are the values that the rules give for the amount.
+pub spec fn Nutrient.gives(self, amount: Amount, values: Declaration) -> Bool {
+  exact = amount.quantity.value()
+  is_percent_right = match (@daily_value, values.percent) {
+    (some(daily), some(figure)) => daily.exact_percent(exact, values.amount) is some(percent)
+      and daily.percents.gives(percent, figure)
+    (none, none) => true
+    else => false
+  }
+
+  values.unit == @unit and @amounts.gives(exact, values.amount) and is_percent_right
+}
+
+// Whether every rule that the amount needs is there.
+pub spec fn Nutrient.covers(self, amount: Amount) -> Bool {
+  if amount.unit != @unit { return false }
+  declared = @amounts.figure_for(amount.quantity) else return false
+  daily = @daily_value else return true
+  percent = daily.exact_percent(amount.quantity.value(), declared) else return false
+  daily.percents.covers(percent)
+}
+
+pub fn Nutrient.declare(self, amount: Amount) -> Declaration {
+  claim succeeds == @covers(amount)
+  claim if succeeds { @gives(amount, result) }
+
+  // A label never shows an amount in a unit that it wasn't measured in.
+  claim if succeeds { result.unit == amount.unit }
+
+  if amount.unit != @unit { fail MissingRule.for_unit(@unit) }
+  declared = @amounts.figure_for(amount.quantity) else fail MissingRule.for_amount
+  percent = @daily_value?.percent_figure(amount.quantity, declared)
+  Declaration { amount: declared, unit: @unit, percent }
+}
+
+fn DailyValue.percent_figure(self, exact: Fraction, declared: Figure) -> Figure {
+  claim if @exact_percent(exact.value(), declared) is some(percent) and @percents.covers(percent) {
+    succeeds and @percents.gives(percent, result)
+  } else {
+    fails
+  }
+
+  part = match @basis {
+    :exact => exact
+    :declared => (declared.number_declared() else fail MissingRule.for_wording).fraction()
+  }
+
+  @percents.figure_for(part.percent_of(@reference.fraction())) else fail MissingRule.for_percent
+}

@@ -1,0 +1,53 @@
+import ./figures { Wording }
+import ./helpers { fraction, nearest, numeral, row, scale_of }
+
+fn fiber(basis: Basis, reference: Str = "30") -> Nutrient {
+  amounts = scale_of([
+    row("0", "0.5", :say(Wording { text: "a trace" })),
+    row("0.5", "1", :say(Wording { text: "less than 1 g", counts_as: numeral("1") })),
+    row("1", "1000", nearest("1")),
+  ])
+  percents = scale_of([row("0", "50", nearest("1")), row("50", "200", nearest("20"))])
+  daily_value = DailyValue { reference: numeral(reference), basis, percents }
+  Nutrient { unit: "g", amounts, daily_value }
+}
+
+fn grams(quantity: Str) -> Amount { Amount { quantity: fraction(quantity), unit: "g" } }
+
+fn printed(nutrient: Nutrient, quantity: Str) -> Text {
+  values = nutrient.declare(grams(quantity))
+  "{values.amount_text()}, {values.percent_text() else "no percentage"}"
+}
+
+test "the basis decides the percentage" {
+  expect printed(fiber(:exact), "2.5") == "3 g, 8%"
+  expect printed(fiber(:declared), "2.5") == "3 g, 10%"
+}
+
+test "a percentage isn't rounded on its way to a range or a step" {
+  expect printed(fiber(:exact), "14.99999999999999999999") == "15 g, 50%"
+  expect printed(fiber(:exact), "15") == "15 g, 60%"
+  expect printed(fiber(:exact), "1.34999999999999999999") == "1 g, 4%"
+  expect printed(fiber(:exact), "1.35") == "1 g, 5%"
+  expect printed(fiber(:exact, reference: "2.4"), "1/3") == "a trace, 14%"
+}
+
+test "wording counts as its number only on the declared basis" {
+  expect printed(fiber(:declared), "0.6") == "less than 1 g, 3%"
+  expect printed(fiber(:exact), "0.6") == "less than 1 g, 2%"
+}
+
+test "wording with no number doesn't fall back on the exact amount" {
+  expect fiber(:declared).declare(grams("0.3")) fails :for_wording
+}
+
+test "a nutrient with no daily value has no percentage" {
+  expect printed(Nutrient { ..fiber(:exact), daily_value: none }, "2.5") == "3 g, no percentage"
+}
+
+test "a missing range or another unit is an error" {
+  nutrient = fiber(each(Basis.all))
+  expect nutrient.declare(grams("1000")) fails :for_amount
+  expect nutrient.declare(grams("60")) fails :for_percent
+  expect nutrient.declare(Amount { ..grams("2"), unit: "mg" }) fails :for_unit("g")
+}
