@@ -18,11 +18,17 @@ pub data Amount { quantity: Fraction, unit: Text }
 
 pub data Declaration { amount: Figure, unit: Text, percent: Figure? }
 
-pub type MissingRule = for_unit(expected: Text) | for_amount | for_wording | for_percent
+pub type MissingRule =
+  | for_nutrient
+  | for_unit(expected: Text)
+  | for_amount
+  | for_wording
+  | for_percent
 
 pub MissingRule is Shown {
   fn text(self) -> Text {
     match self {
+      :for_nutrient => "this version has no rules for the nutrient"
       :for_unit(expected) => "the amount has to be in {expected}"
       :for_amount => "no range covers the amount"
       :for_wording =>

@@ -1,0 +1,28 @@
+// The versions of a user's tables. Each one is complete, and borrows no rule from another.
+import ./nutrients { Amount, Declaration, MissingRule, Nutrient }
+
+pub data Tables { versions: Map<Text, Version> = Map() }
+
+pub data Version { nutrients: Map<Text, Nutrient> = Map() }
+
+pub data UnknownVersion { name: Text, known: List<Text> }
+
+pub UnknownVersion is Shown {
+  fn text(self) -> Text { "there's no version \"{@name}\", only: {@known.join(", ")}" }
+}
+
+pub fn Tables.version(self, name: Str) -> read Version {
+  claim succeeds == @versions.has(name)
+  claim if succeeds { identical(result, @versions[name]) }
+
+  @versions.get(name) else fail UnknownVersion { name, known: @versions.keys() }
+}
+
+// Returns the values to print for an exact amount of a nutrient, or fails with a MissingRule.
+pub fn Version.declare(self, nutrient: Str, amount: Amount) -> Declaration {
+  claim succeeds == (@nutrients.has(nutrient) and @nutrients[nutrient].covers(amount))
+  claim if succeeds { @nutrients[nutrient].gives(amount, result) }
+
+  rules = @nutrients.get(nutrient) else fail MissingRule.for_nutrient
+  rules.declare(amount)
+}
