@@ -45,6 +45,10 @@ pub fn Numeral.fraction(self) -> Fraction {
   Fraction { numerator: @digits, denominator: Nat.from_u64(10).pow(@places) }
 }
 
+pub fn Fraction.zero() -> Fraction {
+  Fraction { numerator: Nat.zero(), denominator: Nat.from_u64(1) }
+}
+
 // Reads a numeral, or one numeral divided by another, such as 12.5/3.
 pub fn Fraction.read(text: Str) -> Fraction? {
   (before_slash, after_slash) = text.cut('/')
