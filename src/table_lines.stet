@@ -7,12 +7,10 @@ import ./ranges { Boundary, Range }
 import ./rounding { Direction, Rounding, Ties }
 import ./scales { Row, Rule }
 
-pub type Line =
-  | version(name: Text)
-  | nutrient(name: Text, unit: Text)
-  | amount(Row)
-  | percent(Row)
-  | reference(Reference?)
+pub type Line = version(name: Text) | nutrient(name: Text, unit: Text) | detail(Detail)
+
+// A line that belongs to the nutrient above it.
+pub type Detail = amount(Row) | percent(Row) | reference(Reference?)
 
 pub data Reference { amount: Numeral, unit: Text, basis: Basis }
 
@@ -35,9 +33,9 @@ pub fn read(text: Str) -> Line? {
       [name, "in", unit] = rest else fail expected("nutrient NAME in UNIT")
       :nutrient(name, unit)
     }
-    "amount" => :amount(read_row(rest))
-    "percent" => :percent(read_row(rest))
-    "reference" => :reference(read_reference(rest))
+    "amount" => :detail(:amount(read_row(rest)))
+    "percent" => :detail(:percent(read_row(rest)))
+    "reference" => :detail(:reference(read_reference(rest)))
     else => fail expected("version, nutrient, amount, reference or percent")
   }
 }

@@ -1,7 +1,7 @@
 import ./helpers { fraction, numeral }
 
 fn amount_row(text: Str) -> Row {
-  some(:amount(row)) = read("amount {text}") else panic("not an amount line")
+  some(:detail(:amount(row))) = read("amount {text}") else panic("not an amount line")
   row
 }
 
@@ -44,10 +44,10 @@ test "the other kinds of line are read" {
   expect read(each("", " \t", `  # a " comment`)) is none
   expect read("version 2020") == :version("2020")
   expect read("\tnutrient \"Total fat\" in g") == :nutrient("Total fat", "g")
-  expect read("reference none") == :reference(none)
+  expect read("reference none") == :detail(:reference(none))
   basis = each(Basis.all)
   expect read("reference 2.4 mcg basis {basis.name}")
-    == :reference(Reference { amount: numeral("2.4"), unit: "mcg", basis })
+    == :detail(:reference(Reference { amount: numeral("2.4"), unit: "mcg", basis }))
 }
 
 fn complaint(text: Str) -> Text {
