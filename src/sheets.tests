@@ -1,0 +1,46 @@
+import ./table_file
+
+const sample: Str = embed "../examples/tables.txt"
+const header = "food,nutrient,amount,unit\n"
+const output_header = "food,nutrient,declared,percent\n"
+
+fn declared(sheet: Str) -> Text { declare(table_file.read(sample).version("2020"), sheet) }
+
+fn problems(sheet: Str) -> List<Text> {
+  _ = declared(sheet) catch Refused(refused) { return refused.problems.map(problem => "{problem}") }
+  []
+}
+
+test "each row gets its values, in the same order" {
+  expect declared("{header}bar,sugars,10/3,g\n\"soup, hot\",fat,7.5,g\nbar,fat,0.49,g")
+    == "{output_header}bar,sugars,3.4 g,\n\"soup, hot\",fat,8 g,10%\nbar,fat,0 g,1%\n"
+  expect declared(header) == output_header
+}
+
+test "a sheet may be laid out as a spreadsheet saves it" {
+  expect declared("\u{feff}Unit, Amount,Note,Nutrient,Food\r\n,,,,\r\n\r\ng, 7.5 ,new,fat,bar\r\n")
+    == "{output_header}bar,fat,8 g,10%\n"
+}
+
+test "every wrong row is reported" {
+  rows = ["a,fat,1,g", "a,salt,1,g", "a,fiber,1,mg", "a,fat,1,g", "b,fat,-1,g", "c,fat,,g"]
+  expect problems("{header}{rows.join("\n")}") == [
+    "line 3: salt: this version has no rules for the nutrient",
+    "line 4: fiber: the amount has to be in g",
+    "line 5: fat: this food already has an amount for it",
+    `line 6: fat: expected an amount such as 2.5 or 10/3, but found "-1"`,
+    `line 7: fat: expected an amount such as 2.5 or 10/3, but found ""`,
+  ]
+}
+
+test "a missing column is reported, even with no rows" {
+  expect problems("") == ["line 1: there's no food column"]
+  expect problems("food,nutrient,amount\n") == ["line 1: there's no unit column"]
+}
+
+test "a decimal comma doesn't pass for a smaller amount" {
+  expect problems("food,nutrient,unit,amount\na,salt,g,1\na,fat,g,1,5\n") == [
+    "line 2: salt: this version has no rules for the nutrient",
+    "line 3: {csv.ErrorKind.wrong_cell_count.message()}",
+  ]
+}
