@@ -89,6 +89,15 @@ pub fn Nutrient.declare(self, amount: Amount) -> Declaration {
   Declaration { amount: declared, unit: @unit, percent }
 }
 
+// On the declared basis, two labels that show the same amount never disagree on its percentage.
+pub proof fn same_amount_has_same_percent(nutrient: Nutrient, a: Amount, b: Amount) {
+  require nutrient.daily_value is some(daily) and daily.basis == :declared
+
+  claim if nutrient.declare(a) returns first and nutrient.declare(b) returns second {
+    if first.amount == second.amount { first.percent == second.percent }
+  }
+}
+
 fn DailyValue.percent_figure(self, exact: Fraction, declared: Figure) -> Figure {
   claim if @exact_percent(exact.value(), declared) is some(percent) and @percents.covers(percent) {
     succeeds and @percents.gives(percent, result)

@@ -43,6 +43,46 @@ pub fn Rounding.apply(self, exact: Fraction) -> Numeral {
   Numeral { digits: count.mul(@step.digits), places: @step.places }
 }
 
+// A food with more of a nutrient never shows less of it by the same rule.
+pub proof fn more_never_rounds_to_less(rounding: Rounding, less: Fraction, more: Fraction) {
+  require not more.value().is_below(less.value())
+
+  claim rounding.apply(less).digits.value() <= rounding.apply(more).digits.value()
+
+  step = rounding.step.fraction()
+  (few, many) = (less.divided_by(step), more.divided_by(step))
+  scale_both_sides(
+    step.value().top * step.value().bottom,
+    less.value().top * more.value().bottom,
+    more.value().top * less.value().bottom,
+  )
+  prove not many.value().is_below(few.value())
+  low = whole_number(few, rounding.direction).value()
+  high = whole_number(many, rounding.direction).value()
+  whole_numbers_keep_order(few.value(), many.value(), low, high, mode(rounding.direction))
+  scale_both_sides(step.value().top, low, high)
+}
+
+proof fn whole_numbers_keep_order(less: Ratio, more: Ratio, low: Int, high: Int, how: Round) {
+  require less.top >= 0, more.top >= 0, less.bottom > 0, more.bottom > 0, not more.is_below(less)
+  require big.is_rounded_quotient(low, less.top, less.bottom, how)
+  require big.is_rounded_quotient(high, more.top, more.bottom, how)
+
+  claim low <= high
+
+  // Over one denominator, the two can be compared directly.
+  common = less.bottom * more.bottom
+  prove big.is_rounded_quotient(low, less.top * more.bottom, common, how) by { cases how }
+  prove big.is_rounded_quotient(high, more.top * less.bottom, common, how) by { cases how }
+  prove low <= high by { cases how }
+}
+
+proof fn scale_both_sides(factor: Int, less: Int, more: Int) {
+  require factor >= 0, less <= more
+
+  claim factor * less <= factor * more
+}
+
 fn whole_number(exact: Fraction, direction: Direction) -> Nat {
   dividend = exact.numerator.to_integer()
   quotient = dividend.div_rounded(exact.denominator.to_integer(), mode(direction))
