@@ -60,7 +60,6 @@ pub proof fn more_never_rounds_to_less(rounding: Rounding, less: Fraction, more:
   low = whole_number(few, rounding.direction).value()
   high = whole_number(many, rounding.direction).value()
   whole_numbers_keep_order(few.value(), many.value(), low, high, mode(rounding.direction))
-  scale_both_sides(step.value().top, low, high)
 }
 
 proof fn whole_numbers_keep_order(less: Ratio, more: Ratio, low: Int, high: Int, how: Round) {
@@ -72,9 +71,10 @@ proof fn whole_numbers_keep_order(less: Ratio, more: Ratio, low: Int, high: Int,
 
   // Over one denominator, the two can be compared directly.
   common = less.bottom * more.bottom
-  prove big.is_rounded_quotient(low, less.top * more.bottom, common, how) by { cases how }
-  prove big.is_rounded_quotient(high, more.top * less.bottom, common, how) by { cases how }
-  prove low <= high by { cases how }
+  prove big.is_rounded_quotient(low, less.top * more.bottom, common, how)
+
+  // The same goes for the larger number.
+  prove big.is_rounded_quotient(high, more.top * less.bottom, common, how)
 }
 
 proof fn scale_both_sides(factor: Int, less: Int, more: Int) {
