@@ -2,9 +2,7 @@
 import cli
 import io
 import system
-import ./sheets
-import ./table_file
-import ./tables { UnknownVersion }
+import ../label_rounding { Refused, TableError, UnknownVersion, declare_sheet, read_tables }
 
 // Prints the label values for a CSV file of exact amounts, by one version of your tables.
 data Options {
@@ -22,11 +20,11 @@ const exit_unreadable: u8 = 2
 const exit_output_lost: u8 = 3
 
 fn declared_sheet(options: Options) -> Text {
-  all_versions = table_file.read(io.read_text(options.tables.path()))
-  version = all_versions.version(options.version)
+  tables = read_tables(io.read_text(options.tables.path()))
+  version = tables.version(options.version)
   bytes = io.reader_or_stdin(options.amounts?.path()).read_all()
   sheet = bytes.utf8() else fail NotUtf8 {}
-  sheets.declare(version, sheet)
+  declare_sheet(version, sheet)
 }
 
 type NotUtf8 {}
@@ -37,7 +35,7 @@ fn report(exit_code: u8, message: Str) -> u8 {
 
 fn main() -> u8 {
   // Nothing is printed unless every row has its values.
-  claim before io.write_stdout(_) { sheets.declare returned _ }
+  claim before io.write_stdout(_) { declare_sheet returned _ }
 
   options = cli.read<Options>("labelround") catch e { return cli.report(e) }
   output = declared_sheet(options) catch e {
@@ -45,9 +43,9 @@ fn main() -> u8 {
     return match e {
       io.Error(error) => report(exit_unreadable, "{error.unquoted()}")
       NotUtf8(_) => report(exit_unreadable, "{amounts_name}: it isn't UTF-8 text")
-      table_file.TableError(error) => report(exit_refused, "{options.tables.text()}: {error}")
+      TableError(error) => report(exit_refused, "{options.tables.text()}: {error}")
       UnknownVersion(error) => report(exit_refused, "{options.tables.text()}: {error}")
-      sheets.Refused(refused) => {
+      Refused(refused) => {
         for problem in refused.problems { _ = report(exit_refused, "{amounts_name}: {problem}") }
         exit_refused
       }

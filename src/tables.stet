@@ -1,9 +1,9 @@
 // The versions of a user's tables. Each one is complete, and borrows no rule from another.
 import ./nutrients { Amount, Declaration, MissingRule, Nutrient }
 
-pub data Tables { versions: Map<Text, Version> = Map() }
+pub type Tables { internal versions: Map<Text, Version> = Map() }
 
-pub data Version { nutrients: Map<Text, Nutrient> = Map() }
+pub type Version { internal nutrients: Map<Text, Nutrient> = Map() }
 
 pub data UnknownVersion { name: Text, known: List<Text> }
 
@@ -11,7 +11,7 @@ pub UnknownVersion is Shown {
   fn text(self) -> Text { "there's no version \"{@name}\", only: {@known.join(", ")}" }
 }
 
-pub fn Tables.version(self, name: Str) -> read Version {
+pub fn Tables.version(self, name: Str) -> read Version fails UnknownVersion {
   claim succeeds == @versions.has(name)
   claim if succeeds { identical(result, @versions[name]) }
 
@@ -19,7 +19,7 @@ pub fn Tables.version(self, name: Str) -> read Version {
 }
 
 // Returns the values to print for an exact amount of a nutrient, or fails with a MissingRule.
-pub fn Version.declare(self, nutrient: Str, amount: Amount) -> Declaration {
+pub fn Version.declare(self, nutrient: Str, amount: Amount) -> Declaration fails MissingRule {
   claim succeeds == (@nutrients.has(nutrient) and @nutrients[nutrient].covers(amount))
   claim if succeeds { @nutrients[nutrient].gives(amount, result) }
 

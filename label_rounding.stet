@@ -1,0 +1,45 @@
+// Turns exact nutrient amounts into the values that a food label prints, by the user's own tables.
+// This is all that other projects see. It reads no files, and README.md shows how to call it.
+
+pub module
+
+import ./src/exact
+import ./src/figures
+import ./src/nutrients
+import ./src/sheets
+import ./src/table_file
+import ./src/tables
+
+// The rules.
+pub type Tables = tables.Tables
+pub type Version = tables.Version
+
+// What goes in.
+pub type Amount = nutrients.Amount
+pub type Fraction = exact.Fraction
+
+// What comes out.
+pub type Declaration = nutrients.Declaration
+pub type Figure = figures.Figure
+pub type Numeral = exact.Numeral
+pub type Wording = figures.Wording
+pub type Zeros = figures.Zeros
+
+// What can go wrong.
+pub type TableError = table_file.TableError
+pub type UnknownVersion = tables.UnknownVersion
+pub type MissingRule = nutrients.MissingRule
+pub type Refused = sheets.Refused
+pub type Problem = sheets.Problem
+
+// The meaning of a number, for claims.
+pub type Ratio = exact.Ratio
+
+// Reads the text of a table file.
+pub fn read_tables(text: Str) -> Tables fails TableError { table_file.read(text) }
+
+// Takes CSV with the columns food, nutrient, amount and unit. Returns CSV with the columns food,
+// nutrient, declared and percent, or fails with every row that's wrong.
+pub fn declare_sheet(version: Version, sheet: Str) -> Text fails Refused {
+  sheets.declare(version, sheet)
+}
