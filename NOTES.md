@@ -17,3 +17,18 @@
 4. Only the version that I name is used.
 5. If a rule is missing, I get an error, and never a guess or a part of a label.
 6. An amount in one unit is never rounded by the rules for another.
+
+## Other rules
+- Names of versions, nutrients, foods and units have to match exactly, including their case.
+- Units are never converted. An amount or a reference in another unit than its nutrient's is refused.
+- A number has no sign, exponent or thousands separator, and its decimal mark is a point. A table's
+  numbers may not be fractions.
+- One mistake anywhere in a table file refuses the whole file, even if it's in another version. Only
+  the first is reported. A repeated version, nutrient or reference line is a mistake.
+- Wording is printed as the table gives it. Nothing checks that it's true of its range.
+- An amount that's declared as 0 can still have a percentage above 0 on the exact basis.
+- Rows come out in the order that they went in. A food needn't list every nutrient of the version,
+  but may not list one twice.
+- A sheet's columns may be in any order and in any case. Other columns, rows of empty cells and the
+  spaces around a cell are ignored.
+- Output cells are written as they are, so a spreadsheet may take one that starts with = for a formula.
