@@ -58,6 +58,62 @@ test "a mistake in the tables or the version is reported" with scenarios {
   })
 }
 
+// Each name here differs from another only in its case, and has other rules.
+const cased_tables = """
+  version Draft
+    nutrient Iron in mg
+      amount any -> up to 1
+      reference none
+    nutrient iron in Mg
+      amount any -> down to 1
+      reference none
+    nutrient "vitamin D" in IU
+      amount any -> up to 10
+      reference 50 IU basis declared
+      percent any -> say "High"
+  version draft
+    nutrient Iron in mg
+      amount any -> up to 5
+      reference none
+  """
+
+fn run_cased(version: Str, rows: Str) -> CommandResult {
+  write_file("cased", cased_tables)
+  run_command("cased {version}", input: "food,nutrient,amount,unit\n{rows}")
+}
+
+fn printed(rows: Str) -> CommandResult {
+  CommandResult { stdout: "food,nutrient,declared,percent\n{rows}" }
+}
+
+test "a version is named with its exact case" with scenarios {
+  with_tool(() => {
+    expect run_cased("Draft", "bar,Iron,1.5,mg") == printed("bar,Iron,2 mg,\n")
+    expect run_cased("draft", "bar,Iron,1.5,mg") == printed("bar,Iron,5 mg,\n")
+    expect run_cased("DRAFT", "bar,Iron,1.5,mg")
+      == refusal(1, [`cased: there's no version "DRAFT", only: Draft, draft`])
+  })
+}
+
+test "foods, nutrients, units and wording keep their case" with scenarios {
+  with_tool(() => {
+    expect run_cased("Draft", "bar,Iron,1.5,mg\nbar,iron,1.5,Mg\nBar,iron,3,Mg\nBar,vitamin D,4,IU")
+      == printed("bar,Iron,2 mg,\nbar,iron,1 Mg,\nBar,iron,3 Mg,\nBar,vitamin D,10 IU,High\n")
+  })
+}
+
+test "a nutrient or a unit in another case is refused" with scenarios {
+  with_tool(() => {
+    expect run_cased("Draft", "a,IRON,1,mg\na,vitamin d,1,IU\nb,Iron,1,Mg\nb,vitamin D,1,iu")
+      == refusal(1, [
+        "standard input: line 2: IRON: this version has no rules for the nutrient",
+        "standard input: line 3: vitamin d: this version has no rules for the nutrient",
+        "standard input: line 4: Iron: the amount has to be in mg",
+        "standard input: line 5: vitamin D: the amount has to be in IU",
+      ])
+  })
+}
+
 test "a wrong command line or an unreadable file exits with 2" with scenarios {
   with_tool(() => {
     expect run_command("tables").exit_code == 2

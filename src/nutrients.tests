@@ -49,5 +49,7 @@ test "a missing range or another unit is an error" {
   nutrient = fiber(each(Basis.all))
   expect nutrient.declare(grams("1000")) fails :for_amount
   expect nutrient.declare(grams("60")) fails :for_percent
-  expect nutrient.declare(Amount { ..grams("2"), unit: "mg" }) fails :for_unit("g")
+  expect nutrient.declare(Amount { ..grams("2"), unit: each("mg", "G", "g ", "") }) fails :for_unit(
+    "g"
+  )
 }

@@ -67,5 +67,6 @@ test after_fat {
   "amount above 5 -> fixed 1; reference none" => "accepted"
   "amount from 9 below 7 -> fixed 1"          => "line 4: no number is in this range"
   "reference 9 mg basis exact"                => "line 4: the reference has to be in g"
+  "reference 9 G basis exact"                 => "line 4: the reference has to be in g"
   "percent any -> say x counts as 1"          => "line 4: only an amount's wording can count as a number"
 }

@@ -22,6 +22,10 @@ test "a nutrient isn't taken from another version" {
   expect declared("2020", "salt") fails MissingRule.for_nutrient
 }
 
+test "a nutrient has to be named exactly" {
+  expect declared("2010", each("Fat", "fa", "fats", " fat", "")) fails MissingRule.for_nutrient
+}
+
 test "a version has to be named exactly" {
   expect declared(each("2015", "202", "2020 ", ""), "fat") fails UnknownVersion { .. }
 }
