@@ -2,6 +2,7 @@
 // with it. The model's tables count in hundredths, and it rounds by walking through the multiples.
 import ./sheets
 import ./table_file
+import ./tables { Version }
 
 table Step  | text: Str | hundredths: Int | places: Int {
   twentieth | "0.05"    | 5               | 2
@@ -16,11 +17,15 @@ table Step  | text: Str | hundredths: Int | places: Int {
 type Way = ties_up | ties_down | ties_even | up | down
 data Rounds { step: Step, way: Way, trims: Bool }
 
-// The rule for the numbers below a scale's boundary.
-type LowRule = rounds(Rounds) | zero | bare_wording | counted_wording | missing
+type BandRule = rounds(Rounds) | zero | bare_wording | counted_wording | missing
 
+// A range that starts where the one before it ends. The first starts at 0.
 type Halves = Int where 1 <= it <= 10
-data ModelScale { boundary: Halves, is_boundary_low: Bool, low: LowRule, high: Rounds }
+data Band { width: Halves, has_its_end: Bool, rule: BandRule }
+type Bands = List<Band> where it.size <= 3
+
+// `rest` is the rule for the numbers beyond the last band.
+data ModelScale { bands: Bands, rest: Rounds, is_written_backward: Bool }
 data ModelNutrient { amounts: ModelScale, percents: ModelScale, reference: Halves, is_exact: Bool }
 
 // What's printed, and how many hundredths that declares.
@@ -46,20 +51,39 @@ fn Rounds.text(self) -> Text {
   if @trims { "{rule} trim" } else { rule }
 }
 
-fn ModelScale.text(self, keyword: Str) -> Text {
-  boundary = decimal_text(@boundary * 50, 1)
-  (low_end, high_start) = if @is_boundary_low { ("through", "above") } else { ("below", "from") }
-  high_line = "{keyword} {high_start} {boundary} -> {@high.text()}\n"
-  low_rule: Text = match @low {
+// Returns none if the table leaves this range out.
+fn BandRule.text(self, keyword: Str) -> Text? {
+  match self {
     :rounds(rounds) => rounds.text()
     :zero => "fixed 0"
     :counted_wording if keyword == "amount" => "say little counts as 0.75"
     :counted_wording | :bare_wording => "say little"
-    :missing => return high_line
+    :missing => none
+  }
+}
+
+fn ModelScale.text(self, keyword: Str) -> Text {
+  var lines = List<Text>(), low_end = "", boundary = 0
+  for band in @bands {
+    boundary += band.width * 50
+    number = decimal_text(boundary, 1)
+    (ends, starts) = if band.has_its_end { ("through", "above") } else { ("below", "from") }
+    if band.rule.text(keyword) is some(rule) {
+      lines.push("{keyword} {low_end} {ends} {number} -> {rule}\n")
+    }
+
+    low_end = "{starts} {number}"
   }
 
-  "{high_line}{keyword} {low_end} {boundary} -> {low_rule}\n"
+  if @bands.is_empty() { low_end = "any" }
+  lines.push("{keyword} {low_end} -> {@rest.text()}\n")
+  if @is_written_backward { lines.reverse() }
+  lines.join("")
 }
+
+// Every boundary and every tie is a whole number of fortieths. This many reach past the last
+// boundary, and past the first tie of each step.
+fn ModelScale.fortieths_to_try(self) -> Int { max(@bands.sum(band => band.width) * 20 + 40, 240) }
 
 fn ModelNutrient.text(self) -> Text {
   basis = if @is_exact { "exact" } else { "declared" }
@@ -88,11 +112,18 @@ fn Rounds.print(self, top: Int, bottom: Int, suffix: Str) -> Printed {
   Printed { text: "{decimal_text(hundredths, places)}{suffix}", hundredths }
 }
 
+fn ModelScale.rule_for(self, top: Int, bottom: Int) -> BandRule {
+  var boundary = 0
+  for band in @bands {
+    boundary += band.width * 50 * bottom
+    if top < boundary or (top == boundary and band.has_its_end) { return band.rule }
+  }
+
+  :rounds(@rest)
+}
+
 fn ModelScale.print(self, top: Int, bottom: Int, suffix: Str) -> Printed? {
-  boundary = @boundary * 50 * bottom
-  is_low = top < boundary or (top == boundary and @is_boundary_low)
-  if not is_low { return @high.print(top, bottom, suffix) }
-  match @low {
+  match @rule_for(top, bottom) {
     :rounds(rounds) => rounds.print(top, bottom, suffix)
     :zero => Printed { text: "0{suffix}", hundredths: 0 }
     :bare_wording => Printed { text: "little", hundredths: none }
@@ -109,24 +140,65 @@ fn ModelNutrient.print(self, top: Int, bottom: Int) -> Text? {
   "{declared.text},{percent.text}"
 }
 
+const output_header = "food,nutrient,declared,percent\n"
+
+// `values` are the last two cells of the row, or none if it has to be refused.
+fn expect_fat(version: Version, grams: Str, values: Text?) {
+  sheet = "food,nutrient,amount,unit\nbar,fat,{grams},g\n"
+  if values is some(cells) {
+    expect sheets.declare(version, sheet) == "{output_header}bar,fat,{cells}\n"
+  } else {
+    expect sheets.declare(version, sheet) fails sheets.Refused { .. }
+  }
+}
+
+fn grams_text(micrograms: Int) -> Text {
+  "{micrograms / 1_000_000}.{(micrograms % 1_000_000).zero_pad(6)}"
+}
+
+// The multiples of `spacing` up to `count` of them, each with the number on either side.
+fn on_and_beside(spacing: Int, count: Int) -> List<Int> {
+  var numbers: List<Int> = [0, 1]
+  for index in 1..=count {
+    for offset in -1..=1 { numbers.push(index * spacing + offset) }
+  }
+
+  numbers
+}
+
 test "the named version's labels match the model" (named: ModelNutrient, other: ModelNutrient) {
   text = "version a\n{other.text()}version b\n{named.text()}version c\n{other.text()}"
   tables = table_file.read(text)
-  version = tables.version("b")
+  for micrograms in on_and_beside(25_000, named.amounts.fortieths_to_try()) {
+    expect_fat(tables.version("b"), grams_text(micrograms), named.print(micrograms, 10_000))
+  }
+}
 
-  // Every boundary and every tie of an amount up to 6 g is a multiple of 0.025 g. Each is tried,
-  // along with the amounts a millionth of a gram to either side.
-  for fortieths in 0..=240 {
-    for offset in -1..=1 {
-      micrograms = fortieths * 25_000 + offset
-      if micrograms < 0 { continue }
-      grams = "{micrograms / 1_000_000}.{(micrograms % 1_000_000).zero_pad(6)}"
-      sheet = "food,nutrient,amount,unit\nbar,fat,{grams},g\n"
-      if named.print(micrograms, 10_000) is some(row) {
-        expect sheets.declare(version, sheet) == "food,nutrient,declared,percent\nbar,fat,{row}\n"
-      } else {
-        expect sheets.declare(version, sheet) fails sheets.Refused { .. }
-      }
-    }
+// The amounts beside a boundary or a tie have decimals that never end.
+test "fractions match the model" (nutrient: ModelNutrient) {
+  tables = table_file.read("version a\n{nutrient.text()}")
+  for top in on_and_beside(21_000_000, nutrient.amounts.fortieths_to_try()) {
+    expect_fat(tables.version("a"), "{grams_text(top)}/840.0", nutrient.print(top, 8_400_000))
+  }
+}
+
+// These amounts are declared to the microgram, so that either basis lands where it's aimed.
+test "each boundary and tie of a percentage matches the model" (
+  percents: ModelScale,
+  reference: Halves,
+  is_exact: Bool,
+) {
+  basis = if is_exact { "exact" } else { "declared" }
+  tables = table_file.read(
+    "version a\nnutrient fat in g\namount any -> down to 0.000001\n"
+      + "reference {decimal_text(reference * 750, 1)} g basis {basis}\n{percents.text("percent")}"
+  )
+
+  // This many micrograms are a fortieth of 1% of the reference amount.
+  fortieth = reference * 1875
+  for micrograms in on_and_beside(fortieth, percents.fortieths_to_try()) {
+    grams = grams_text(micrograms)
+    percent = percents.print(micrograms * 100, fortieth * 40, "%")
+    expect_fat(tables.version("a"), grams, percent.map(figure => "{grams} g,{figure.text}"))
   }
 }
