@@ -85,10 +85,10 @@ fn ModelScale.text(self, keyword: Str) -> Text {
 // boundary, and past the first tie of each step.
 fn ModelScale.fortieths_to_try(self) -> Int { max(@bands.sum(band => band.width) * 20 + 40, 240) }
 
-fn ModelNutrient.text(self) -> Text {
+fn ModelNutrient.text(self, name: Str = "fat", unit: Str = "g") -> Text {
   basis = if @is_exact { "exact" } else { "declared" }
-  "nutrient fat in g\n{@amounts.text("amount")}{@percents.text("percent")}"
-    + "reference {decimal_text(@reference * 750, 1)} g basis {basis}\n"
+  "nutrient \"{name}\" in {unit}\n{@amounts.text("amount")}{@percents.text("percent")}"
+    + "reference {decimal_text(@reference * 750, 1)} {unit} basis {basis}\n"
 }
 
 // Here and below, the exact number is `top / bottom` hundredths.
@@ -133,8 +133,8 @@ fn ModelScale.print(self, top: Int, bottom: Int, suffix: Str) -> Printed? {
 }
 
 // Returns none if a rule is missing.
-fn ModelNutrient.print(self, top: Int, bottom: Int) -> Text? {
-  declared = try @amounts.print(top, bottom, " g")
+fn ModelNutrient.print(self, top: Int, bottom: Int, unit: Str = "g") -> Text? {
+  declared = try @amounts.print(top, bottom, " {unit}")
   (part, divisor) = if @is_exact { (top, bottom) } else { (try declared.hundredths, 1) }
   percent = try @percents.print(part * 100 * 100, divisor * @reference * 750, "%")
   "{declared.text},{percent.text}"
@@ -201,4 +201,91 @@ test "each boundary and tie of a percentage matches the model" (
     percent = percents.print(micrograms * 100, fortieth * 40, "%")
     expect_fat(tables.version("a"), grams, percent.map(figure => "{grams} g,{figure.text}"))
   }
+}
+
+// Sheets of several rows. Some of these names differ only in their case.
+table Food | cell: Str {
+  bar      | "bar"
+  big_bar  | "Bar"
+  soup     | `"soup, ""hot"""`
+}
+
+table Name  | text: Str   | unit: Str {
+  fat       | "fat"       | "g"
+  big_fat   | "Fat"       | "Mg"
+  vitamin_d | "vitamin D" | "IU"
+  salt      | "salt"      | "mg"
+}
+
+// The named version lacks salt, which the versions around it have.
+data ModelVersion { fat: ModelNutrient, big_fat: ModelNutrient, vitamin_d: ModelNutrient }
+
+fn ModelVersion.get(self, name: Name) -> ModelNutrient? {
+  match name {
+    :fat => @fat
+    :big_fat => @big_fat
+    :vitamin_d => @vitamin_d
+    :salt => none
+  }
+}
+
+fn ModelVersion.tables_text(self, other: ModelNutrient) -> Text {
+  named = Name.all.filter_map(name => @get(name)?.text(name.text, name.unit)).join("")
+  others = Name.all.map(name => other.text(name.text, name.unit)).join("")
+  "version b\n{others}version B\n{named}version c\n{others}"
+}
+
+type Divisor = Int where 1 <= it <= 40
+type Slip = unit_in_other_case | negative_amount
+data ModelRow { food: Food, name: Name, top: u8, bottom: Divisor, slip: Slip? }
+
+fn ModelRow.cells(self) -> List<Text> {
+  unit = @name.unit
+  other_case = if unit == unit.lower_ascii() { unit.upper_ascii() } else { unit.lower_ascii() }
+  sign = if @slip == :negative_amount { "-" } else { "" }
+  unit_cell: Text = if @slip == :unit_in_other_case { other_case } else { unit }
+  [@food.cell, @name.text, "{sign}{@top}/{@bottom}", unit_cell]
+}
+
+// Returns the row's line of output, or none if it's wrong.
+fn ModelVersion.print(self, row: ModelRow, earlier: [ModelRow]) -> Text? {
+  if row.slip is not none { return none }
+  if earlier.any(other => other.food == row.food and other.name == row.name) { return none }
+  values = try (try @get(row.name)).print(Int(row.top) * 100, row.bottom, row.name.unit)
+  "{row.food.cell},{row.name.text},{values}\n"
+}
+
+// `turn` says which column comes first.
+fn sheet_text(rows: [ModelRow], turn: u8) -> Text {
+  var lines: List<List<Text>> = [["food", "nutrient", "amount", "unit"]]
+  lines.append(rows.map(row => row.cells()))
+  lines.map(cells => List.filled_by(4, at => cells[(at + turn) % 4]).join(",")).join("\n")
+}
+
+fn wrong_lines(version: Version, sheet: Str) -> List<Int> {
+  _ = sheets.declare(version, sheet) catch e { return e.problems.map(problem => problem.line) }
+  []
+}
+
+test "a sheet of several nutrients matches the model" (
+  named: ModelVersion,
+  other: ModelNutrient,
+  rows: List<ModelRow>,
+  turn: u8,
+) {
+  tables = table_file.read(named.tables_text(other))
+  var right_rows = List<ModelRow>(), output = "{output_header}", wrong = List<Int>()
+  for at, row in rows {
+    if named.print(row, rows[..at]) is some(line) {
+      right_rows.push(row)
+      output.add(line)
+    } else {
+      wrong.push(at + 2)
+    }
+  }
+
+  expect wrong_lines(tables.version("B"), sheet_text(rows, turn)) == wrong
+
+  // Once the wrong rows are taken out, the rest are declared.
+  expect sheets.declare(tables.version("B"), sheet_text(right_rows, turn)) == output
 }
