@@ -1,6 +1,7 @@
 // Numbers that are 0 or more, of any size and precision. Nothing here rounds.
 import big { Nat }
 import system
+import ./notation { amount_value, numeral_value }
 
 // A number in decimal notation. 2.50 has the digits 250, and 2 places.
 pub data Numeral { digits: Nat, places: Size }
@@ -24,9 +25,13 @@ pub spec fn Ratio.is_below(self, other: Ratio) -> Bool { @top * other.bottom < o
 
 // Reads digits with an optional decimal point, such as 12, 0.50 or .5.
 pub fn Numeral.read(text: Str) -> Numeral? {
+  // Every numeral is read with no digit lost, and any other text is refused.
+  claim result?.value() == numeral_value(text)
+
   (whole, after_point) = text.cut('.')
   if after_point == "" { return none }
   decimals = after_point else ""
+  proof notation.joined_digits(whole, decimals)
   digits = try Nat.parse_decimal("{whole}{decimals}", system.no_limit)
   Numeral { digits, places: decimals.size }
 }
@@ -51,6 +56,9 @@ pub fn Fraction.zero() -> Fraction {
 
 // Reads a numeral, or one numeral divided by another, such as 12.5/3.
 pub fn Fraction.read(text: Str) -> Fraction? {
+  // Every amount is read as exactly what it says, and any other text is refused.
+  claim result?.value() == amount_value(text)
+
   (before_slash, after_slash) = text.cut('/')
   dividend = try Numeral.read(before_slash)
   divisor_text = after_slash else return dividend.fraction()
