@@ -1,7 +1,7 @@
 // Numbers that are 0 or more, of any size and precision. Nothing here rounds.
 import big { Nat }
 import system
-import ./notation { amount_value, numeral_value }
+import ./notation { amount_value, numeral_value, starts_plainly }
 
 // A number in decimal notation. 2.50 has the digits 250, and 2 places.
 pub data Numeral { digits: Nat, places: Size }
@@ -23,6 +23,8 @@ pub spec fn Fraction.value(self) -> Ratio {
 
 pub spec fn Ratio.is_below(self, other: Ratio) -> Bool { @top * other.bottom < other.top * @bottom }
 
+pub spec fn Ratio.equals(self, other: Ratio) -> Bool { @top * other.bottom == other.top * @bottom }
+
 // Reads digits with an optional decimal point, such as 12, 0.50 or .5.
 pub fn Numeral.read(text: Str) -> Numeral? {
   // Every numeral is read with no digit lost, and any other text is refused.
@@ -38,9 +40,20 @@ pub fn Numeral.read(text: Str) -> Numeral? {
 
 // Writes the number with all of its places.
 pub fn Numeral.text(self) -> Text {
+  claim numeral_value(result) == @value() and starts_plainly(result)
+
+  spec digits = decimal(@digits.value())
+  proof decimal_back(@digits.value())
+  prove notation.are_digits(digits)
+  prove digits.size == 1 or digits[0] != '0'
+  proof notation.one_char_for_each_digit(digits)
   if @places == 0 { return @digits.decimal() }
   padded = @digits.decimal().pad_start(@places + 1, '0')
   point = padded.size - @places
+  proof notation.leading_zeros(@places + 1 - digits.size, digits)
+  prove notation.are_digits(padded)
+  proof notation.point_between(padded.bytes[..point], padded.bytes[point..])
+  prove padded.bytes[..point] + padded.bytes[point..] == padded
   "{padded[..point]}.{padded[point..]}"
 }
 

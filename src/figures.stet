@@ -1,5 +1,6 @@
 // What a label prints for one amount or percentage.
 import ./exact { Numeral }
+import ./notation { numeral_value, starts_plainly }
 
 // Whether 2.50 prints as it is, or as 2.5.
 pub type Zeros = kept | trimmed
@@ -18,8 +19,29 @@ pub fn Figure.number_declared(self) -> Numeral? {
   }
 }
 
+// Whether `text` is exactly this number, with all of its places or with no zero to spare.
+pub spec fn spells(text: [u8], number: Numeral, zeros: Zeros) -> Bool {
+  written = numeral_value(text) else return false
+  starts_plainly(text) and match zeros {
+    :kept => written == number.value()
+    :trimmed => written.equals(number.value()) and not (text.has('.') and text.last() == '0')
+  }
+}
+
+pub spec fn Figure.is_printed_as(self, text: [u8], suffix: [u8]) -> Bool {
+  match self {
+    :number(number, zeros) => {
+      end = text.size - suffix.size
+      end >= 0 and text[end..] == suffix and spells(text[..end], number, zeros)
+    }
+    :wording(wording) => text == wording.text
+  }
+}
+
 // `suffix` follows a number, as " g" or "%" does. Wording is printed just as it was given.
 pub fn Figure.text(self, suffix: Str) -> Text {
+  claim @is_printed_as(result, suffix)
+
   match self {
     :number(number, :kept) => "{number.text()}{suffix}"
     :number(number, :trimmed) => "{trimmed_text(number)}{suffix}"
@@ -28,6 +50,12 @@ pub fn Figure.text(self, suffix: Str) -> Text {
 }
 
 fn trimmed_text(number: Numeral) -> Text {
+  claim spells(result, number, :trimmed)
+
   text = number.text()
-  if number.places == 0 { text } else { text.without_trailing_zeros() }
+  (whole, some(decimals)) = text.cut('.') else return text
+  needed = decimals.trim_end_chars("0")
+  prove text == whole + "." + decimals
+  proof notation.trailing_zeros(whole, decimals, needed.size)
+  if needed.is_empty() { whole } else { "{whole}.{needed}" }
 }

@@ -32,6 +32,11 @@ pub spec fn amount_value(text: [u8]) -> Ratio? {
   Ratio { top: dividend.top * divisor.bottom, bottom: dividend.bottom * divisor.top }
 }
 
+// Whether a numeral starts as 0.5 and 7 do, and not as .5 and 07 do.
+pub spec fn starts_plainly(text: [u8]) -> Bool {
+  text.size > 0 and text[0] != '.' and (text[0] != '0' or text.size == 1 or text[1] == '.')
+}
+
 // Each digit that follows `first` makes it worth ten times as much.
 pub proof fn joined_digits(first: [u8], second: [u8]) {
   decreases second.size
@@ -43,4 +48,59 @@ pub proof fn joined_digits(first: [u8], second: [u8]) {
     joined_digits(first, second[..second.size - 1])
     prove (first + second)[..first.size + second.size - 1] == first + second[..second.size - 1]
   }
+}
+
+pub proof fn leading_zeros(count: Int, digits: [u8]) {
+  claim value_of_digits(repeated_byte('0', count) + digits, 10) == value_of_digits(digits, 10)
+
+  zeros_are_worth_nothing(repeated_byte('0', count))
+  joined_digits(repeated_byte('0', count), digits)
+}
+
+proof fn zeros_are_worth_nothing(zeros: [u8]) {
+  require every byte in zeros { byte == '0' }
+
+  claim value_of_digits(zeros, 10) == 0
+}
+
+pub proof fn point_between(whole: [u8], decimals: [u8]) {
+  require are_digits(whole), are_digits(decimals), decimals.size > 0
+
+  claim numeral_value(whole + "." + decimals)
+    == Ratio { top: value_of_digits(whole + decimals, 10), bottom: big.power(10, decimals.size) }
+
+  text = whole + "." + decimals
+  prove text[whole.size] == '.'
+  prove text.find('.') == whole.size
+  prove text[..whole.size] == whole and text[whole.size + 1..] == decimals
+  joined_digits(whole, decimals)
+}
+
+pub proof fn one_char_for_each_digit(digits: [u8]) {
+  require are_digits(digits)
+  decreases digits.size
+
+  claim digits.char_count() == digits.size
+
+  if digits.size > 0 { one_char_for_each_digit(digits[..digits.size - 1]) }
+}
+
+// Zeros at the end of the decimals can go, and so can the point if that leaves none.
+pub proof fn trailing_zeros(whole: [u8], decimals: [u8], needed: Int) {
+  require are_digits(whole), are_digits(decimals), whole.size > 0, decimals.size > 0
+  require 0 <= needed <= decimals.size, every at in needed..decimals.size { decimals[at] == '0' }
+
+  claim numeral_value(if needed == 0 { whole } else { whole + "." + decimals[..needed] })
+      is some(short)
+    and numeral_value(whole + "." + decimals) is some(long)
+    and short.equals(long)
+
+  (kept, zeros) = (decimals[..needed], decimals[needed..])
+  point_between(whole, decimals)
+  if needed > 0 { point_between(whole, kept) }
+  prove whole + decimals == (whole + kept) + zeros
+  joined_digits(whole + kept, zeros)
+  zeros_are_worth_nothing(zeros)
+  big.exponents_add(10, needed, zeros.size)
+  prove not whole.has('.')
 }

@@ -38,9 +38,21 @@ pub MissingRule is Shown {
   }
 }
 
-pub fn Declaration.amount_text(self) -> Text { @amount.text(" {@unit}") }
+pub fn Declaration.amount_text(self) -> Text {
+  claim @amount.is_printed_as(result, " " + @unit)
 
-pub fn Declaration.percent_text(self) -> Text? { @percent?.text("%") }
+  @amount.text(" {@unit}")
+}
+
+pub fn Declaration.percent_text(self) -> Text? {
+  claim if @percent is some(figure) {
+    result is some(text) and figure.is_printed_as(text, "%")
+  } else {
+    result is none
+  }
+
+  @percent?.text("%")
+}
 
 // The unrounded percentage, or none if its basis is wording that counts as no number.
 pub spec fn DailyValue.exact_percent(self, exact: Ratio, declared: Figure) -> Ratio? {
