@@ -38,6 +38,16 @@ test "a missing column is reported, even with no rows" {
   expect problems("food,nutrient,amount\n") == ["line 1: there's no unit column"]
 }
 
+test "a column can't be given twice, in any case" {
+  expect problems("food,nutrient,amount,unit,{each("amount", " Amount")}\na,fat,1,g,2\n")
+    == ["line 1: {csv.ErrorKind.duplicate_column.message()}"]
+}
+
+test "a row with only a note isn't skipped as blank" {
+  expect problems("food,nutrient,amount,unit,note\n,,,,1 g of fat\n")
+    == [`line 2: : expected an amount such as 2.5 or 10/3, but found ""`]
+}
+
 test "a decimal comma doesn't pass for a smaller amount" {
   expect problems("food,nutrient,unit,amount\na,salt,g,1\na,fat,g,1,5\n") == [
     "line 2: salt: this version has no rules for the nutrient",

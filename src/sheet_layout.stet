@@ -1,0 +1,70 @@
+// What the text of a sheet of amounts says, for claims. None of this is built. It rests on the csv
+// package's own definition of the cells of a text.
+import csv
+
+pub spec data Row { food: List<u8>, nutrient: List<u8>, amount: List<u8>, unit: List<u8> }
+
+// Which column has each cell of a Row.
+pub spec data Columns { food: Int, nutrient: Int, amount: Int, unit: Int }
+
+pub spec fn table_of(sheet: [u8]) -> List<List<List<u8>>> {
+  csv.table_of(csv.without_bom(sheet, true), ',')
+}
+
+pub spec fn headings_of(sheet: [u8]) -> List<List<u8>> {
+  header = table_of(sheet).first() else return []
+  header.map(cell => cell.trim().lower_ascii())
+}
+
+spec fn columns_of(sheet: [u8]) -> Columns? {
+  headings = headings_of(sheet)
+  food = try headings.find("food".bytes)
+  nutrient = try headings.find("nutrient".bytes)
+  amount = try headings.find("amount".bytes)
+  unit = try headings.find("unit".bytes)
+  Columns { food, nutrient, amount, unit }
+}
+
+// Whether it's CSV with a cell under each heading, the four columns, and no heading twice.
+pub spec fn is_well_formed(sheet: [u8]) -> Bool {
+  headings = headings_of(sheet)
+  is_each_new = every at, heading in headings {
+    heading.size == 0 or every earlier in 0..at { headings[earlier] != heading }
+  }
+
+  csv.is_table_with_header(csv.without_bom(sheet, true), ',')
+    and columns_of(sheet) is not none
+    and is_each_new
+}
+
+// Every row below the header that isn't blank, in order.
+pub spec fn rows_of(sheet: [u8]) -> List<Row> {
+  columns = columns_of(sheet) else return []
+  columns.rows_in(table_of(sheet)[1..])
+}
+
+pub spec fn Columns.rows_in(self, table: [List<List<u8>>]) -> List<Row> {
+  table.filter(cells => not is_blank(cells)).map(cells => @row_in(cells))
+}
+
+pub spec fn Columns.row_in(self, cells: [List<u8>]) -> Row {
+  Row {
+    food: cell_at(cells, @food),
+    nutrient: cell_at(cells, @nutrient),
+    amount: cell_at(cells, @amount),
+    unit: cell_at(cells, @unit),
+  }
+}
+
+pub spec fn is_blank(cells: [List<u8>]) -> Bool {
+  every cell in cells { cell.trim().size == 0 }
+}
+
+spec fn cell_at(cells: [List<u8>], column: Int) -> List<u8> {
+  if cells.get(column) is some(cell) { cell.trim() } else { [] }
+}
+
+pub proof fn Columns.split_off_first(self, cells: [List<u8>], rest: [List<List<u8>>]) {
+  claim @rows_in([cells] + rest)
+    == if is_blank(cells) { @rows_in(rest) } else { [@row_in(cells)] + @rows_in(rest) }
+}
