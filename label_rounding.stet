@@ -6,6 +6,7 @@ pub module
 import ./src/exact
 import ./src/figures
 import ./src/nutrients
+import ./src/sheet_rules
 import ./src/sheets
 import ./src/table_file
 import ./src/tables
@@ -41,5 +42,11 @@ pub fn read_tables(text: Str) -> Tables fails TableError { table_file.read(text)
 // Takes CSV with the columns food, nutrient, amount and unit. Returns CSV with the columns food,
 // nutrient, declared and percent, or fails with every row that's wrong.
 pub fn declare_sheet(version: Version, sheet: Str) -> Text fails Refused {
+  // One wrong row refuses the whole sheet, and a sheet with nothing wrong is never refused.
+  claim succeeds == sheet_rules.is_declarable(version, sheet)
+
+  // Each row gets the values for its own nutrient, amount and unit, and none is added or left out.
+  claim if succeeds { sheet_rules.is_declared(version, sheet, result) }
+
   sheets.declare(version, sheet)
 }

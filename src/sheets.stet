@@ -3,6 +3,9 @@ import csv
 import ./entries { Entries, Entry, MissingColumn }
 import ./exact { Fraction }
 import ./nutrients { Amount }
+import ./sheet_layout { Row, is_well_formed, rows_of }
+import ./sheet_rules { are_right, has_rules_for, has_values_for, is_output_for, lists }
+import ./sheet_writer { SheetWriter, bytes_of }
 import ./tables { Version }
 
 pub data Problem { line: Int, message: Text }
@@ -17,22 +20,39 @@ pub data Refused { problems: List<Problem> }
 
 // Returns a row for every row of `sheet`, or fails with Refused and returns none of them.
 pub fn declare(version: Version, sheet: Str) -> Text {
-  var output = csv.Writer.for_programs(',', line_ending: :lf)
+  claim succeeds == sheet_rules.is_declarable(version, sheet)
+  claim if succeeds { sheet_rules.is_declared(version, sheet, result) }
+
+  var output = SheetWriter.new()
   var problems = List<Problem>(), seen = Set<(Text, Text)>()
-  output.write_row(["food", "nutrient", "declared", "percent"])
+  output.add(["food", "nutrient", "declared", "percent"])
 
   {
     var unread = Entries.of(sheet)
+    spec var done: List<Row> = []
     while unread.next() is some(entry) {
+      invariant done + unread.remaining() == rows_of(sheet)
+      invariant unread.is_rest_well_formed() == is_well_formed(sheet)
+      invariant every key: (Text, Text) { seen.has(key) == lists(done, key.0, key.1) }
+      invariant problems.is_empty() == are_right(version, done)
+      invariant if problems.is_empty() { has_values_for(version, done, output.rows()) }
+
+      proof sheet_rules.one_more_row(version, done, entry.row())
+      spec done += [entry.row()]
       is_new = seen.add((entry.food, entry.nutrient))
       {
         if not is_new { fail BadEntry.repeated }
-        output.write_row(declared_row(version, entry))
+        output.add(declared_row(version, entry))
       } catch e {
         problems.push(Problem { line: entry.line, message: "{entry.nutrient}: {e}" })
       }
     }
+
+    prove done == rows_of(sheet)
+    prove is_well_formed(sheet)
+    prove problems.is_empty() == sheet_rules.is_declarable(version, sheet)
   } catch e {
+    prove not is_well_formed(sheet)
     problems.push(match e {
       MissingColumn(column) => Problem {
         line: column.line,
@@ -42,8 +62,9 @@ pub fn declare(version: Version, sheet: Str) -> Text {
     })
   }
 
+  prove problems.is_empty() == sheet_rules.is_declarable(version, sheet)
   if not problems.is_empty() { fail Refused { problems } }
-  output.take_text()
+  output.into_text()
 }
 
 type BadEntry = repeated | not_a_number(Text)
@@ -58,7 +79,21 @@ BadEntry is Shown {
 }
 
 fn declared_row(version: Version, entry: Entry) -> List<Text> {
+  claim succeeds == has_rules_for(version, entry.row())
+  claim if succeeds {
+    result.size == 4 and is_output_for(version, entry.row(), bytes_of(result))
+  }
+
   quantity = Fraction.read(entry.amount) else fail BadEntry.not_a_number(entry.amount)
-  values = version.declare(entry.nutrient, Amount { quantity, unit: entry.unit })
-  [entry.food, entry.nutrient, values.amount_text(), values.percent_text() else ""]
+  amount = Amount { quantity, unit: entry.unit }
+  proof sheet_rules.has_one_amount(entry.row(), amount)
+  values = version.declare(entry.nutrient, amount)
+  cells: List<Text> = [
+    entry.food,
+    entry.nutrient,
+    values.amount_text(),
+    values.percent_text() else "",
+  ]
+  prove sheet_rules.shows(bytes_of(cells), entry.row(), values)
+  cells
 }

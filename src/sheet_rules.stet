@@ -1,0 +1,89 @@
+// What a version makes of a whole sheet, for claims. None of this is built.
+import ./notation { amount_value }
+import ./nutrients { Amount, Declaration }
+import ./sheet_layout { Row, is_well_formed, rows_of, table_of }
+import ./tables { Version }
+
+// Whether every row is right, so that the sheet has to be declared.
+pub spec fn is_declarable(version: Version, sheet: [u8]) -> Bool {
+  is_well_formed(sheet) and are_right(version, rows_of(sheet))
+}
+
+// Whether `output` is a header and then the values for each row of `sheet`, in order, and no more.
+pub spec fn is_declared(version: Version, sheet: [u8], output: [u8]) -> Bool {
+  has_values_for(version, rows_of(sheet), table_of(output))
+}
+
+pub spec fn are_right(version: Version, rows: [Row]) -> Bool {
+  every at, row in rows {
+    has_rules_for(version, row) and not lists(rows[..at], row.food, row.nutrient)
+  }
+}
+
+pub spec fn lists(rows: [Row], food: [u8], nutrient: [u8]) -> Bool {
+  any row in rows { row.food == food and row.nutrient == nutrient }
+}
+
+pub spec fn has_values_for(version: Version, rows: [Row], output: [List<List<u8>>]) -> Bool {
+  output.size == rows.size + 1
+    and output[0] == ["food".bytes, "nutrient".bytes, "declared".bytes, "percent".bytes]
+    and every at, row in rows { is_output_for(version, row, output[at + 1]) }
+}
+
+pub spec fn has_rules_for(version: Version, row: Row) -> Bool {
+  opaque
+  any name, rules in version.nutrients {
+    name == row.nutrient
+      and any amount: Amount { is_amount_in(row, amount) and rules.covers(amount) }
+  }
+}
+
+// Whether the cells show what the row's own nutrient gives for the row's own amount.
+pub spec fn is_output_for(version: Version, row: Row, cells: [List<u8>]) -> Bool {
+  opaque
+  any name, rules in version.nutrients {
+    name == row.nutrient and any amount: Amount {
+      is_amount_in(row, amount)
+        and any values: Declaration { rules.gives(amount, values) and shows(cells, row, values) }
+    }
+  }
+}
+
+pub spec fn is_amount_in(row: Row, amount: Amount) -> Bool {
+  amount_value(row.amount) == amount.quantity.value() and amount.unit == row.unit
+}
+
+pub spec fn shows(cells: [List<u8>], row: Row, values: Declaration) -> Bool {
+  [food, nutrient, declared, percent] = cells else return false
+  food == row.food
+    and nutrient == row.nutrient
+    and values.amount.is_printed_as(declared, " " + row.unit)
+    and if values.percent is some(figure) {
+      figure.is_printed_as(percent, "%")
+    } else {
+      percent.size == 0
+    }
+}
+
+// A row's text leaves no choice of amount.
+pub proof fn has_one_amount(row: Row, amount: Amount) {
+  require is_amount_in(row, amount)
+
+  claim every other: Amount {
+    if is_amount_in(row, other) { identical(other, amount) }
+  } by {
+    other.quantity.numerator.equals_by_value(amount.quantity.numerator)
+    other.quantity.denominator.equals_by_value(amount.quantity.denominator)
+  }
+}
+
+pub proof fn one_more_row(version: Version, rows: [Row], row: Row) {
+  claim are_right(version, rows + [row])
+    == (are_right(version, rows)
+      and has_rules_for(version, row)
+      and not lists(rows, row.food, row.nutrient))
+
+  more = rows + [row]
+  prove more[..rows.size] == rows and more[rows.size] == row
+  prove every at in 0..rows.size { more[..at] == rows[..at] and more[at] == rows[at] }
+}
