@@ -33,6 +33,11 @@ test "every wrong row is reported" {
   ]
 }
 
+test "a wrong row is reported at its line of the file" {
+  expect problems("{header}\n,,,\n\"two\nlines\",fat,1,g\na,salt,1,g\n")
+    == ["line 6: salt: this version has no rules for the nutrient"]
+}
+
 test "a missing column is reported, even with no rows" {
   expect problems("") == ["line 1: there's no food column"]
   expect problems("food,nutrient,amount\n") == ["line 1: there's no unit column"]

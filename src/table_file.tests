@@ -58,6 +58,23 @@ test "a rule can't be given twice" {
   expect after_fat("reference none; nutrient fat in mg") == `line 5: this version already has "fat"`
 }
 
+test "a repeat is refused even if it isn't next to the first" {
+  expect complaint("version 1; version 2; version 1") == `line 3: there's already a version "1"`
+  salt = "nutrient salt in g; amount any -> fixed 0; reference none"
+  expect after_fat("reference none; {salt}; nutrient fat in g")
+    == `line 8: this version already has "fat"`
+  second = each("reference none", "reference 9 g basis declared")
+  expect after_fat("reference 9 g basis exact; percent any -> fixed 0; {second}")
+    == "line 6: this nutrient already has a reference line"
+}
+
+test "a nutrient's lines may come in any order" {
+  lines = ["amount any -> up to 1", "reference 9 g basis declared", "percent any -> down to 1"]
+  order = each([0, 1, 2], [0, 2, 1], [1, 0, 2], [1, 2, 0], [2, 0, 1], [2, 1, 0])
+  text = "version 1\nnutrient fat in g\n{order.map(at => lines[at]).join("\n")}"
+  expect fat(text, "1") == "3 g, 33%"
+}
+
 test "a new version doesn't carry on the last one's nutrient" {
   expect after_fat("reference none; version 2; amount above 5 -> fixed 1")
     == "line 6: a nutrient line has to come first"
@@ -66,6 +83,7 @@ test "a new version doesn't carry on the last one's nutrient" {
 test after_fat {
   "amount above 5 -> fixed 1; reference none" => "accepted"
   "amount from 9 below 7 -> fixed 1"          => "line 4: no number is in this range"
+  "percent above 7 through 7 -> fixed 1"      => "line 4: no number is in this range"
   "reference 9 mg basis exact"                => "line 4: the reference has to be in g"
   "reference 9 G basis exact"                 => "line 4: the reference has to be in g"
   "percent any -> say x counts as 1"          => "line 4: only an amount's wording can count as a number"

@@ -67,6 +67,7 @@ test complaint {
   "version 1 2"                 => "expected version NAME"
   `version "1`                  => "expected a closing quote"
   `version ""`                  => "expected some text between the quotes"
+  `version " "`                 => "expected some text between the quotes"
   "nutrient total fat in g"     => "expected nutrient NAME in UNIT"
   "amount any fixed 0"          => "expected RANGE -> RULE"
   "amount below 1,5 -> fixed 0" => `expected a number such as 2.5, but found "1,5"`
@@ -80,4 +81,68 @@ test "a word that's missing or left over is refused" {
   expect complaint(each("amount any ->", "amount any -> trim", "amount any -> fixed 0 g"))
     .starts_with("expected a rule")
   expect complaint("amount any -> say less than 1").starts_with("expected say")
+}
+
+// A line of each form. A rounding rule may go on with `trim`, but with nothing else.
+const each_form: List<Text> = [
+  "version 1",
+  "nutrient fat in g",
+  "reference none",
+  "reference 9 g basis exact",
+  "amount any -> fixed 0",
+  "amount from 1 -> say x",
+  "amount below 1 -> say x counts as 1",
+  "amount above 1 through 2 -> nearest 1 ties up",
+  "percent any -> up to 1",
+  "percent any -> down to 1",
+  "percent any -> nearest 1 ties even trim",
+]
+
+test "a stray word is refused anywhere in any line" {
+  line = each_form[each(0..each_form.size)]
+  expect read(line) is not none
+  words = line.words().list()
+  for at in 0..=words.size {
+    var longer = copy words
+    longer.insert(at, "5")
+    expect read(longer.join(" ")) fails BadLine { .. }
+  }
+}
+
+test "a tab separates words as a space does" {
+  line = each_form[each(0..each_form.size)]
+  expect read(line.replace(" ", "\t")) == read(line)
+}
+
+test "names and wording are kept exactly" {
+  expect read("version Rev#2") == :version("Rev#2")
+  expect read(`nutrient " Vitamin  D " in IU`) == :nutrient(" Vitamin  D ", "IU")
+  expect rule(`say " Under 1 IU" counts as 1`)
+    == :say(Wording { text: " Under 1 IU", counts_as: numeral("1") })
+}
+
+// Each place where a table has a number.
+fn lines_with(number: Str) -> List<Text> {
+  [
+    "amount from {number} -> fixed 0",
+    "amount from 0 through {number} -> fixed 0",
+    "amount any -> fixed {number}",
+    "amount any -> say x counts as {number}",
+    "amount any -> nearest {number} ties up",
+    "amount any -> up to {number}",
+    "amount any -> down to {number}",
+    "reference {number} g basis exact",
+  ]
+}
+
+test "the last digit of a table's number counts, however long it is" {
+  start = "1.{"0".repeat(100)}"
+  for at, line in lines_with("{start}1") { expect read(line) != read(lines_with("{start}2")[at]) }
+}
+
+test "a table's number is never a fraction, and has no sign or exponent" {
+  number = each("1/2", "-1", "+1", "1e3", "1,000")
+  for line in lines_with(number) {
+    expect complaint(line) == "expected a number such as 2.5, but found \"{number}\""
+  }
 }
