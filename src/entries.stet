@@ -70,7 +70,6 @@ pub fn Entries.next(edit self) -> Entry? {
   loop {
     invariant @remaining() == (old self).remaining()
     invariant @is_rest_well_formed() == (old self).is_rest_well_formed()
-    invariant is_below_header(@reader)
 
     spec before = unread(@reader)
     if not next_row(edit @reader) { return none }

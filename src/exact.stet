@@ -43,17 +43,12 @@ pub fn Numeral.text(self) -> Text {
   claim numeral_value(result) == @value() and starts_plainly(result)
 
   spec digits = decimal(@digits.value())
-  proof decimal_back(@digits.value())
-  prove notation.are_digits(digits)
-  prove digits.size == 1 or digits[0] != '0'
   proof notation.one_char_for_each_digit(digits)
   if @places == 0 { return @digits.decimal() }
   padded = @digits.decimal().pad_start(@places + 1, '0')
   point = padded.size - @places
   proof notation.leading_zeros(@places + 1 - digits.size, digits)
-  prove notation.are_digits(padded)
   proof notation.point_between(padded.bytes[..point], padded.bytes[point..])
-  prove padded.bytes[..point] + padded.bytes[point..] == padded
   "{padded[..point]}.{padded[point..]}"
 }
 

@@ -44,17 +44,11 @@ pub proof fn joined_digits(first: [u8], second: [u8]) {
   claim value_of_digits(first + second, 10)
     == value_of_digits(first, 10) * big.power(10, second.size) + value_of_digits(second, 10)
 
-  if second.size > 0 {
-    joined_digits(first, second[..second.size - 1])
-    prove (first + second)[..first.size + second.size - 1] == first + second[..second.size - 1]
-  }
+  if second.size > 0 { joined_digits(first, second[..second.size - 1]) }
 }
 
 pub proof fn leading_zeros(count: Int, digits: [u8]) {
   claim value_of_digits(repeated_byte('0', count) + digits, 10) == value_of_digits(digits, 10)
-
-  zeros_are_worth_nothing(repeated_byte('0', count))
-  joined_digits(repeated_byte('0', count), digits)
 }
 
 proof fn zeros_are_worth_nothing(zeros: [u8]) {
@@ -69,10 +63,6 @@ pub proof fn point_between(whole: [u8], decimals: [u8]) {
   claim numeral_value(whole + "." + decimals)
     == Ratio { top: value_of_digits(whole + decimals, 10), bottom: big.power(10, decimals.size) }
 
-  text = whole + "." + decimals
-  prove text[whole.size] == '.'
-  prove text.find('.') == whole.size
-  prove text[..whole.size] == whole and text[whole.size + 1..] == decimals
   joined_digits(whole, decimals)
 }
 
@@ -96,11 +86,9 @@ pub proof fn trailing_zeros(whole: [u8], decimals: [u8], needed: Int) {
     and short.equals(long)
 
   (kept, zeros) = (decimals[..needed], decimals[needed..])
-  point_between(whole, decimals)
   if needed > 0 { point_between(whole, kept) }
   prove whole + decimals == (whole + kept) + zeros
   joined_digits(whole + kept, zeros)
   zeros_are_worth_nothing(zeros)
   big.exponents_add(10, needed, zeros.size)
-  prove not whole.has('.')
 }

@@ -76,14 +76,3 @@ pub proof fn has_one_amount(row: Row, amount: Amount) {
     other.quantity.denominator.equals_by_value(amount.quantity.denominator)
   }
 }
-
-pub proof fn one_more_row(version: Version, rows: [Row], row: Row) {
-  claim are_right(version, rows + [row])
-    == (are_right(version, rows)
-      and has_rules_for(version, row)
-      and not lists(rows, row.food, row.nutrient))
-
-  more = rows + [row]
-  prove more[..rows.size] == rows and more[rows.size] == row
-  prove every at in 0..rows.size { more[..at] == rows[..at] and more[at] == rows[at] }
-}

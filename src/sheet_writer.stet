@@ -26,7 +26,6 @@ pub fn SheetWriter.add(edit self, cells: [Text]) {
   spec before = @writer
   spec table = @written + [cells]
   @writer.write_row(cells)
-  prove table[..@written.size] == @written
   proof csv.written_table_grows(
     @writer.pending_text(),
     before.pending_text(),
@@ -34,7 +33,6 @@ pub fn SheetWriter.add(edit self, cells: [Text]) {
     @written.size,
     @writer,
   )
-  prove table[..@written.size + 1] == table
   @written = proof_only(table)
 }
 
@@ -42,10 +40,7 @@ pub fn SheetWriter.into_text(take self) -> Text {
   // Whatever is in a cell, it reads back unchanged and in its own place.
   claim table_of(result) == (old self).rows()
 
-  spec rows = @rows()
   proof csv.written_table_reads_back(@writer.pending_text(), @written, ',', false)
   var writer = take @writer
-  text = writer.take_text()
-  prove every at, cells in table_of(text) { cells == rows[at] }
-  text
+  writer.take_text()
 }

@@ -31,13 +31,13 @@ pub fn declare(version: Version, sheet: Str) -> Text {
     var unread = Entries.of(sheet)
     spec var done: List<Row> = []
     while unread.next() is some(entry) {
+      // No row is skipped or read twice.
       invariant done + unread.remaining() == rows_of(sheet)
       invariant unread.is_rest_well_formed() == is_well_formed(sheet)
       invariant every key: (Text, Text) { seen.has(key) == lists(done, key.0, key.1) }
       invariant problems.is_empty() == are_right(version, done)
       invariant if problems.is_empty() { has_values_for(version, done, output.rows()) }
 
-      proof sheet_rules.one_more_row(version, done, entry.row())
       spec done += [entry.row()]
       is_new = seen.add((entry.food, entry.nutrient))
       {
@@ -88,12 +88,5 @@ fn declared_row(version: Version, entry: Entry) -> List<Text> {
   amount = Amount { quantity, unit: entry.unit }
   proof sheet_rules.has_one_amount(entry.row(), amount)
   values = version.declare(entry.nutrient, amount)
-  cells: List<Text> = [
-    entry.food,
-    entry.nutrient,
-    values.amount_text(),
-    values.percent_text() else "",
-  ]
-  prove sheet_rules.shows(bytes_of(cells), entry.row(), values)
-  cells
+  [entry.food, entry.nutrient, values.amount_text(), values.percent_text() else ""]
 }
