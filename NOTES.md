@@ -30,5 +30,6 @@
 - Rows come out in the order that they went in. A food needn't list every nutrient of the version,
   but may not list one twice.
 - A sheet's columns may be in any order and in any case. Other columns, rows of empty cells and the
-  spaces around a cell are ignored.
+  spaces around a cell are ignored. A heading that's given twice, in any case, refuses the sheet.
+- A row's food may be empty. All such rows count as one food.
 - Output cells are written as they are, so a spreadsheet may take one that starts with = for a formula.

@@ -89,20 +89,40 @@ step, so a step of 0.5 prints `2.0 g`. End the rule with `trim` to get `2 g`.
 
 ## What's proved, and what's tested
 
-These are proved for every amount and all tables, once they've been read into memory. They cover the
-calls that return, and don't rule out a crash, such as running out of memory.
+These are proved for every amount, every sheet and all tables, once the tables have been read into
+memory. They cover the calls that return, and don't rule out a crash, such as running out of memory.
+They rely on what Stet's own libraries claim, including their definition of CSV.
 
+- An amount's text is read as exactly the number that it says, and any other text is refused.
 - No number is in two ranges. An amount or a percentage gets the rule of the range that its unrounded
   value is in.
 - A rounded figure is the multiple of the step that its rule and its ties call for, measured from the
   exact value. One rounding rule never changes a multiple of its step, and never gives less for more.
 - A percentage comes from exactly 100 × the version's basis ÷ the reference amount. On the declared
   basis, the same declared amount always gets the same percentage.
+- A figure is printed as exactly its number, followed by its unit or %. It has all of its decimal
+  places, or with `trim` no zero at their end. Wording is printed unchanged.
 - Looking up a version gives the one with that name. Declaring an amount fails when that version
   lacks the nutrient, the unit, a range or a number for the wording that it needs, and never otherwise.
-- The command writes its sheet only after the call that works it out has succeeded.
+- A declared sheet has one row for each row of yours that isn't blank, in order, with the values for
+  that row's own nutrient, amount and unit. Names and units match exactly, including their case.
+- A sheet is refused as a whole if its CSV or its header is wrong, or if any row has no valid amount,
+  lacks a rule or repeats a food's nutrient. It's never refused otherwise.
+- The command prints at most one sheet, and only that of the amounts that you named, by the version
+  that you named in the table file that you named. Apart from `--help`, it exits with 0 only after
+  writing it.
 
-The rest is only tested: reading table files, CSV and numbers, that valid tables are accepted, writing
-figures as text, and that a sheet has all of its rows or none. One test compares generated tables
-with a separate, slow model, from the table's text to the printed sheet, on and beside each boundary
-and tie of the amounts. A script runs the built command on a million rows.
+The rest is only tested:
+
+- **Reading a table file.** No proof says that the rules in memory are the ones that you wrote, under
+  the version and the nutrient that you wrote them for, or that a file is accepted just if it's valid.
+- **Errors.** That covers their words and line numbers, that every wrong row is listed, and which of
+  1, 2 and 3 the command exits with.
+- **The command line.** That covers which argument is which, and that the command does print a sheet
+  when nothing is wrong.
+
+A separate, slow model checks generated tables from their text to the printed sheet. Each nutrient's
+amounts and percentages have up to four ranges, with gaps. It tries decimals and fractions on and
+beside each boundary and tie of the amounts, does the same for percentages on either basis, and tries
+sheets that mix foods, nutrients, units and wrong rows. Its sweeps stop by 16 units or 16%. A script
+runs the built command on a million rows, and on an amount with a million decimal places.
