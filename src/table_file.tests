@@ -88,3 +88,11 @@ test after_fat {
   "reference 9 G basis exact"                 => "line 4: the reference has to be in g"
   "percent any -> say x counts as 1"          => "line 4: only an amount's wording can count as a number"
 }
+
+test "a comment doesn't hide the version that an editor shows below it" {
+  rules = "amount any -> up to 1; reference none"
+  older = "version 2010; nutrient fat in g; {rules}"
+  newer = "version 2020; nutrient salt in g; {rules}"
+  expect complaint("{older}; # The new rules\r{newer}")
+    == "line 5: expected LF or CR LF to end the line, but found U+000D"
+}
