@@ -96,3 +96,29 @@ test "a comment doesn't hide the version that an editor shows below it" {
   expect complaint("{older}; # The new rules\r{newer}")
     == "line 5: expected LF or CR LF to end the line, but found U+000D"
 }
+
+// Unicode has these ways to end a line, besides LF and CR LF. Editors differ on which they obey.
+table OtherBreak      | text: Str  | code: Str {
+  vertical_tab        | "\u{b}"    | "U+000B"
+  form_feed           | "\u{c}"    | "U+000C"
+  lone_cr             | "\r"       | "U+000D"
+  next_line           | "\u{85}"   | "U+0085"
+  line_separator      | "\u{2028}" | "U+2028"
+  paragraph_separator | "\u{2029}" | "U+2029"
+}
+
+test "a file is refused wherever editors could disagree on its lines" {
+  other = each(OtherBreak.all)
+  lines = sample.lines().map(line => "{line} # checked")
+  expect read(lines.join("\n")) == read(sample)
+  for number, line in lines {
+    for at in 0..=line.size {
+      var changed = copy lines
+      changed[number].insert(at, "{other.text} ")
+      expect read(changed.join("\n")) fails TableError {
+        line: number + 1,
+        message: "expected LF or CR LF to end the line, but found {other.code}",
+      }
+    }
+  }
+}
