@@ -25,6 +25,8 @@
   numbers may not be fractions.
 - One mistake anywhere in a table file refuses the whole file, even if it's in another version. Only
   the first is reported. A repeated version, nutrient or reference line is a mistake.
+- A table file's lines end in LF or CR LF. Any other line break, such as a lone CR, is a mistake, even
+  in a comment or between quotes.
 - Wording is printed as the table gives it. Nothing checks that it's true of its range.
 - An amount that's declared as 0 can still have a percentage above 0 on the exact basis.
 - Rows come out in the order that they went in. A food needn't list every nutrient of the version,

@@ -21,6 +21,7 @@ const word_ends = ascii_set(" \t\"")
 
 // Returns none for a line that's blank or only a comment.
 pub fn read(text: Str) -> Line? {
+  refuse_line_breaks(text)
   words = split_words(text)
   keyword = try words.first()
   rest = words[1..]
@@ -37,6 +38,16 @@ pub fn read(text: Str) -> Line? {
     "percent" => :detail(:percent(read_row(rest)))
     "reference" => :detail(:reference(read_reference(rest)))
     else => fail expected("version, nutrient, amount, reference or percent")
+  }
+}
+
+// Some editors start a new line at these, and others don't. So what looks like a line of its own,
+// such as a version, could be the end of a comment.
+fn refuse_line_breaks(text: Str) {
+  for char in text.chars {
+    if char is '\u{b}' | '\u{c}' | '\r' | '\u{85}' | '\u{2028}' | '\u{2029}' {
+      fail expected("LF or CR LF to end the line, but found U+{Int(char).hex(4).upper_ascii()}")
+    }
   }
 }
 
