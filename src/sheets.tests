@@ -22,6 +22,18 @@ test "a sheet may be laid out as a spreadsheet saves it" {
     == "{output_header}bar,fat,8 g,10%\n"
 }
 
+test "a blank row is ignored above the header too, and whatever its length" {
+  blank = each(",,,\n", " \n", ",\n", ",,,,,\n")
+  row = "bar,fat,7.5,g\n"
+  expect declared(each("{blank}{header}{row}", "{header}{blank}{row}", "{header}{row}{blank}"))
+    == "{output_header}bar,fat,8 g,10%\n"
+}
+
+test "blank headings aren't repeats of each other" {
+  expect declared("food, nutrient, amount, unit, , \nbar, fat, 7.5, g, , \n")
+    == "{output_header}bar,fat,8 g,10%\n"
+}
+
 test "every wrong row is reported" {
   rows = ["a,fat,1,g", "a,salt,1,g", "a,fiber,1,mg", "a,fat,1,g", "b,fat,-1,g", "c,fat,,g"]
   expect problems("{header}{rows.join("\n")}") == [
