@@ -1,6 +1,7 @@
 // What the text of a sheet of amounts says, for claims. None of this is built. It rests on the csv
 // package's own definition of the cells of a text.
 import csv
+import system
 
 pub spec data Row { food: List<u8>, nutrient: List<u8>, amount: List<u8>, unit: List<u8> }
 
@@ -11,8 +12,13 @@ pub spec fn table_of(sheet: [u8]) -> List<List<List<u8>>> {
   csv.table_of(csv.without_bom(sheet, true), ',')
 }
 
+// Blank rows mean nothing, wherever they are and however many cells they have.
+pub spec fn without_blanks(table: [List<List<u8>>]) -> List<List<List<u8>>> {
+  table.filter(cells => not is_blank(cells))
+}
+
 pub spec fn headings_of(sheet: [u8]) -> List<List<u8>> {
-  header = table_of(sheet).first() else return []
+  header = without_blanks(table_of(sheet)).first() else return []
   header.map(cell => cell.trim().lower_ascii())
 }
 
@@ -28,19 +34,22 @@ spec fn columns_of(sheet: [u8]) -> Columns? {
 // Whether it's CSV with a cell under each heading, the four columns, and no heading twice.
 pub spec fn is_well_formed(sheet: [u8]) -> Bool {
   headings = headings_of(sheet)
-  is_each_new = every at, heading in headings {
+  csv.is_table(csv.without_bom(sheet, true), ',', system.no_limit)
+    and columns_of(sheet) is not none
+    and is_each_new(headings)
+    and every cells in without_blanks(table_of(sheet)) { cells.size == headings.size }
+}
+
+pub spec fn is_each_new(headings: [List<u8>]) -> Bool {
+  every at, heading in headings {
     heading.size == 0 or every earlier in 0..at { headings[earlier] != heading }
   }
-
-  csv.is_table_with_header(csv.without_bom(sheet, true), ',')
-    and columns_of(sheet) is not none
-    and is_each_new
 }
 
 // Every row below the header that isn't blank, in order.
 pub spec fn rows_of(sheet: [u8]) -> List<Row> {
   columns = columns_of(sheet) else return []
-  columns.rows_in(table_of(sheet)[1..])
+  columns.rows_in(without_blanks(table_of(sheet))[1..])
 }
 
 pub spec fn Columns.rows_in(self, table: [List<List<u8>>]) -> List<Row> {
