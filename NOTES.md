@@ -33,5 +33,7 @@
   but may not list one twice.
 - A sheet's columns may be in any order and in any case. Other columns, rows of empty cells and the
   spaces around a cell are ignored. A heading that's given twice, in any case, refuses the sheet.
+- The header is the first row that isn't blank. Every other row that isn't blank has to have as many
+  cells as it has.
 - A row's food may be empty. All such rows count as one food.
 - Output cells are written as they are, so a spreadsheet may take one that starts with = for a formula.

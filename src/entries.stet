@@ -1,15 +1,25 @@
 // Reads the rows of a CSV sheet of amounts, one at a time.
 import csv
 import system
-import ./sheet_layout { Columns, Row, headings_of, is_blank, is_well_formed, rows_of }
+import ./sheet_layout {
+  Columns, Row, headings_of, is_blank, is_each_new, is_well_formed, rows_of, without_blanks,
+}
 
 pub data Entry { line: Int, food: Text, nutrient: Text, amount: Text, unit: Text }
 
 pub data MissingColumn { line: Int, name: Text }
 
-// The entries that haven't been read yet. The numbers say which column has each cell.
-pub type Entries { reader: csv.Reader, food: Int, nutrient: Int, amount: Int, unit: Int }
-  claim is_below_header(@reader)
+// The entries that haven't been read yet. `width` is the number of headings, and the other numbers
+// say which column has each cell.
+pub type Entries {
+  reader: csv.Reader,
+  width: Int,
+  food: Int,
+  nutrient: Int,
+  amount: Int,
+  unit: Int,
+}
+  claim reads_any_row(@reader)
 
 pub spec fn Entry.row(self) -> Row {
   Row { food: @food.bytes, nutrient: @nutrient.bytes, amount: @amount.bytes, unit: @unit.bytes }
@@ -17,46 +27,49 @@ pub spec fn Entry.row(self) -> Row {
 
 pub spec fn Entries.remaining(self) -> List<Row> { @columns().rows_in(unread(@reader)) }
 
-pub spec fn Entries.is_rest_well_formed(self) -> Bool { has_full_rows(@reader) }
+pub spec fn Entries.is_rest_well_formed(self) -> Bool {
+  is_rest_csv(@reader) and every cells in unread(@reader) { cells.size == @width }
+}
 
 spec fn Entries.columns(self) -> Columns {
   Columns { food: @food, nutrient: @nutrient, amount: @amount, unit: @unit }
 }
 
-spec fn unread(reader: csv.Reader) -> List<List<List<u8>>> { csv.table_of(reader.remaining(), ',') }
-
-spec fn is_below_header(reader: csv.Reader) -> Bool {
-  reader.separator_byte() == ',' and (reader.has_failed() or reader.has_usable_header())
+spec fn unread(reader: csv.Reader) -> List<List<List<u8>>> {
+  without_blanks(csv.table_of(reader.remaining(), ','))
 }
 
-spec fn has_full_rows(reader: csv.Reader) -> Bool {
-  not reader.has_failed()
-    and csv.is_table(reader.remaining(), ',', system.no_limit)
-    and every cells in unread(reader) { cells.size == reader.names.size }
+// The reader knows of no header, since it would take a blank row for one.
+spec fn reads_any_row(reader: csv.Reader) -> Bool {
+  reader.separator_byte() == ','
+    and not reader.is_exact()
+    and reader.names.size == 0
+    and (reader.has_failed() or reader.max_cells == system.no_limit)
 }
 
-// Reads the header.
+spec fn is_rest_csv(reader: csv.Reader) -> Bool {
+  not reader.has_failed() and csv.is_table(reader.remaining(), ',', system.no_limit)
+}
+
+// Reads the header, which is the first row that isn't blank.
 pub fn Entries.of(sheet: Str) -> Entries {
   claim is_well_formed(sheet) == (succeeds and result.is_rest_well_formed())
   claim if succeeds { result.remaining() == rows_of(sheet) }
 
-  var reader = csv.named_reader(sheet, ',')
-  proof csv.table_splits_at_first_record(reader.names, csv.without_bom(sheet, true), ',')
-  spec named = reader
-  reader.rename_columns(name => name.trim().lower_ascii())
-  prove reader.remaining() == named.remaining()
-  prove reader.names.size == named.names.size
-  prove every at, name in reader.names { name == named.names[at].trim().lower_ascii() }
-  prove reader.names.size == headings_of(sheet).size
-  prove every at, name in reader.names { name == headings_of(sheet)[at] }
-  food = column(reader, "food")
-  nutrient = column(reader, "nutrient")
-  amount = column(reader, "amount")
-  unit = column(reader, "unit")
-  Entries { reader, food, nutrient, amount, unit }
+  var reader = csv.reader(sheet, ',')
+  header = next_cells(edit reader) else []
+  headings = header.map(cell => cell.lower_ascii())
+  prove headings.size == headings_of(sheet).size
+  prove every at, heading in headings { heading == headings_of(sheet)[at] }
+  line = reader.line
+  if has_repeat(headings) { fail csv.ParseError { line, kind: :duplicate_column } }
+  food = column(headings, "food", line)
+  nutrient = column(headings, "nutrient", line)
+  amount = column(headings, "amount", line)
+  unit = column(headings, "unit", line)
+  Entries { reader, width: headings.size, food, nutrient, amount, unit }
 }
 
-// Skips rows of empty cells, which spreadsheets save for their blank lines.
 pub fn Entries.next(edit self) -> Entry? {
   claim (old self).is_rest_well_formed() == (succeeds and @is_rest_well_formed())
   claim if succeeds {
@@ -67,48 +80,92 @@ pub fn Entries.next(edit self) -> Entry? {
     }
   }
 
-  loop {
-    invariant @remaining() == (old self).remaining()
-    invariant @is_rest_well_formed() == (old self).is_rest_well_formed()
+  cells = try next_cells(edit @reader)
+  if cells.size != @width {
+    fail csv.ParseError { line: @reader.line, kind: :wrong_cell_count }
+  }
 
-    spec before = unread(@reader)
-    if not next_row(edit @reader) { return none }
-    prove before == [before[0]] + unread(@reader)
-    proof @columns().split_off_first(before[0], unread(@reader))
-    cells = @reader.row.map(cell => cell.trim())
-    prove every at, cell in cells { cell == before[0][at].trim() }
-    prove cells.all(cell => cell.is_empty()) == is_blank(before[0])
-    if cells.all(cell => cell.is_empty()) { continue }
-    return Entry {
-      line: @reader.line,
-      food: cells[@food],
-      nutrient: cells[@nutrient],
-      amount: cells[@amount],
-      unit: cells[@unit],
+  Entry {
+    line: @reader.line,
+    food: cells[@food],
+    nutrient: cells[@nutrient],
+    amount: cells[@amount],
+    unit: cells[@unit],
+  }
+}
+
+// Returns the cells of the next row that isn't blank, without the spaces around them. Spreadsheets
+// save a blank line as a row of empty cells.
+fn next_cells(edit reader: csv.Reader) -> List<Text>? {
+  proved require reads_any_row(reader)
+  claim reads_any_row(reader)
+  claim is_rest_csv(old reader) == (succeeds and is_rest_csv(reader))
+  claim if succeeds {
+    before = unread(old reader)
+    if result is some(cells) {
+      before.size > 0
+        and unread(reader) == before[1..]
+        and cells.size == before[0].size
+        and every at, cell in cells { cell == before[0][at].trim() }
+    } else {
+      before.size == 0 and unread(reader).size == 0 and is_rest_csv(reader)
     }
+  }
+
+  loop {
+    invariant reads_any_row(reader)
+    invariant unread(reader) == unread(old reader)
+    invariant is_rest_csv(reader) == is_rest_csv(old reader)
+
+    spec rows = csv.table_of(reader.remaining(), ',')
+    if not next_row(edit reader) { return none }
+    prove rows == [rows[0]] + rows[1..]
+    proof sheet_layout.split_off_first(rows[0], rows[1..])
+    cells: List<Text> = reader.row.map(cell => cell.trim())
+    prove every at, cell in cells { cell == rows[0][at].trim() }
+    prove cells.all(cell => cell.is_empty()) == is_blank(rows[0])
+    if not cells.all(cell => cell.is_empty()) { return cells }
   }
 }
 
 // Restates what csv claims of a row, in this module's terms.
 fn next_row(edit reader: csv.Reader) -> Bool {
-  proved require is_below_header(reader)
-  claim is_below_header(reader)
-  claim has_full_rows(old reader) == (succeeds and has_full_rows(reader))
+  proved require reads_any_row(reader)
+  claim reads_any_row(reader)
+  claim is_rest_csv(old reader) == (succeeds and is_rest_csv(reader))
   claim if succeeds {
-    before = unread(old reader)
+    before = csv.table_of((old reader).remaining(), ',')
+    after = csv.table_of(reader.remaining(), ',')
     if result {
       before.size > 0
-        and unread(reader) == before[1..]
+        and after == before[1..]
         and reader.row.size == before[0].size
         and every at, cell in reader.row { cell == before[0][at] }
     } else {
-      before.size == 0 and has_full_rows(reader)
+      before.size == 0 and after.size == 0 and is_rest_csv(reader)
     }
   }
 
   reader.next()
 }
 
-fn column(reader: csv.Reader, name: Str) -> Int {
-  reader.names.find(name) else fail MissingColumn { line: reader.line, name }
+// Any number of headings may be empty.
+fn has_repeat(headings: [Text]) -> Bool {
+  claim result != is_each_new(headings.map(heading => heading.bytes))
+
+  var seen = Set<Text>()
+  for at, heading in headings {
+    invariant every name: Text { seen.has(name) == headings[..at].has(name) }
+    invariant every done in 0..at {
+      headings[done].size == 0 or every earlier in 0..done { headings[earlier] != headings[done] }
+    }
+
+    if not seen.add(heading) and not heading.is_empty() { return true }
+  }
+
+  false
+}
+
+fn column(headings: [Text], name: Str, line: Int) -> Int {
+  headings.find(name) else fail MissingColumn { line, name }
 }

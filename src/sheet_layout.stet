@@ -53,7 +53,7 @@ pub spec fn rows_of(sheet: [u8]) -> List<Row> {
 }
 
 pub spec fn Columns.rows_in(self, table: [List<List<u8>>]) -> List<Row> {
-  table.filter(cells => not is_blank(cells)).map(cells => @row_in(cells))
+  table.map(cells => @row_in(cells))
 }
 
 pub spec fn Columns.row_in(self, cells: [List<u8>]) -> Row {
@@ -73,7 +73,7 @@ spec fn cell_at(cells: [List<u8>], column: Int) -> List<u8> {
   if cells.get(column) is some(cell) { cell.trim() } else { [] }
 }
 
-pub proof fn Columns.split_off_first(self, cells: [List<u8>], rest: [List<List<u8>>]) {
-  claim @rows_in([cells] + rest)
-    == if is_blank(cells) { @rows_in(rest) } else { [@row_in(cells)] + @rows_in(rest) }
+pub proof fn split_off_first(cells: [List<u8>], rest: [List<List<u8>>]) {
+  claim without_blanks([cells] + rest)
+    == if is_blank(cells) { without_blanks(rest) } else { [cells] + without_blanks(rest) }
 }
