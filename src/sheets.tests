@@ -45,6 +45,13 @@ test "every wrong row is reported" {
   ]
 }
 
+test "a row with too few cells doesn't hide the wrong rows after it" {
+  expect problems("{header}a,fat,1\nb,salt,1,g\n") == [
+    "line 2: {csv.ErrorKind.wrong_cell_count.message()}",
+    "line 3: salt: this version has no rules for the nutrient",
+  ]
+}
+
 test "a wrong row is reported at its line of the file" {
   expect problems("{header}\n,,,\n\"two\nlines\",fat,1,g\na,salt,1,g\n")
     == ["line 6: salt: this version has no rules for the nutrient"]
