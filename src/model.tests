@@ -236,7 +236,7 @@ fn ModelVersion.tables_text(self, other: ModelNutrient) -> Text {
 }
 
 type Divisor = Int where 1 <= it <= 40
-type Slip = unit_in_other_case | negative_amount
+type Slip = unit_in_other_case | negative_amount | extra_cell | missing_cell
 data ModelRow { food: Food, name: Name, top: u8, bottom: Divisor, slip: Slip? }
 
 fn ModelRow.cells(self) -> List<Text> {
@@ -250,16 +250,24 @@ fn ModelRow.cells(self) -> List<Text> {
 // Returns the row's line of output, or none if it's wrong.
 fn ModelVersion.print(self, row: ModelRow, earlier: [ModelRow]) -> Text? {
   if row.slip is not none { return none }
-  if earlier.any(other => other.food == row.food and other.name == row.name) { return none }
+
+  // A row whose cells don't line up with the header isn't known to be about any food.
+  lined_up = earlier.filter(other => other.slip != :extra_cell and other.slip != :missing_cell)
+  if lined_up.any(other => other.food == row.food and other.name == row.name) { return none }
   values = try (try @get(row.name)).print(Int(row.top) * 100, row.bottom, row.name.unit)
   "{row.food.cell},{row.name.text},{values}\n"
 }
 
 // `turn` says which column comes first.
+fn line_text(cells: [Text], turn: u8, slip: Slip? = none) -> Text {
+  count = if slip == :extra_cell { 5 } else if slip == :missing_cell { 3 } else { 4 }
+  List.filled_by(count, at => cells[(at + turn) % 4]).join(",")
+}
+
 fn sheet_text(rows: [ModelRow], turn: u8) -> Text {
-  var lines: List<List<Text>> = [["food", "nutrient", "amount", "unit"]]
-  lines.append(rows.map(row => row.cells()))
-  lines.map(cells => List.filled_by(4, at => cells[(at + turn) % 4]).join(",")).join("\n")
+  var lines: List<Text> = [line_text(["food", "nutrient", "amount", "unit"], turn)]
+  lines.append(rows.map(row => line_text(row.cells(), turn, row.slip)))
+  lines.join("\n")
 }
 
 fn wrong_lines(version: Version, sheet: Str) -> List<Int> {
