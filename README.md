@@ -22,7 +22,8 @@ Its arguments are the table file, the version to use, and a CSV file of amounts 
 defaults to standard input. The CSV needs the columns `food`, `nutrient`, `amount` and `unit`. An
 amount is a decimal of any length, such as `2.25`, or a fraction, such as `10/3`.
 
-If any row is wrong or lacks a rule, it lists those rows on standard error and prints no values. It
+If any row is wrong or lacks a rule, it lists those rows on standard error and prints no values. The
+list ends at a wrong header, a stray quote or a lone CR, since the rows after it can't be read. It
 exits with 1 for a mistake in the tables, the version or the amounts, with 2 for a wrong command line
 or a file that it can't read as UTF-8 text, and with 3 if its output was lost.
 

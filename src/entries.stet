@@ -7,6 +7,9 @@ import ./sheet_layout {
 
 pub data Entry { line: Int, food: Text, nutrient: Text, amount: Text, unit: Text }
 
+// A row with a cell too many or too few has no entry, since any of its cells may be out of place.
+pub type Found = entry(Entry) | wrong_cell_count(line: Int)
+
 pub data MissingColumn { line: Int, name: Text }
 
 // The entries that haven't been read yet. `width` is the number of headings, and the other numbers
@@ -70,28 +73,26 @@ pub fn Entries.of(sheet: Str) -> Entries {
   Entries { reader, width: headings.size, food, nutrient, amount, unit }
 }
 
-pub fn Entries.next(edit self) -> Entry? {
-  claim (old self).is_rest_well_formed() == (succeeds and @is_rest_well_formed())
+pub fn Entries.next(edit self) -> Found? {
+  claim (old self).is_rest_well_formed()
+    == (succeeds and result is not some(:wrong_cell_count(_)) and @is_rest_well_formed())
   claim if succeeds {
-    if result is some(entry) {
-      (old self).remaining() == [entry.row()] + @remaining()
-    } else {
-      (old self).remaining().size == 0 and @is_rest_well_formed()
+    match result {
+      some(:entry(entry)) => (old self).remaining() == [entry.row()] + @remaining()
+      some(:wrong_cell_count(_)) => true
+      none => (old self).remaining().size == 0 and @is_rest_well_formed()
     }
   }
 
   cells = try next_cells(edit @reader)
-  if cells.size != @width {
-    fail csv.ParseError { line: @reader.line, kind: :wrong_cell_count }
-  }
-
-  Entry {
+  if cells.size != @width { return :wrong_cell_count(@reader.line) }
+  :entry(Entry {
     line: @reader.line,
     food: cells[@food],
     nutrient: cells[@nutrient],
     amount: cells[@amount],
     unit: cells[@unit],
-  }
+  })
 }
 
 // Returns the cells of the next row that isn't blank, without the spaces around them. Spreadsheets

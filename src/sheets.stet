@@ -14,8 +14,8 @@ pub Problem is Shown {
   fn text(self) -> Text { "line {@line}: {@message}" }
 }
 
-// Every row that's wrong, in order. A mistake in the CSV itself is the last one, since the rows
-// after it can't be told apart.
+// Every row that's wrong, in order. A wrong header, a stray quote or a lone CR is the last one,
+// since the rows after it can't be read.
 pub data Refused { problems: List<Problem> }
 
 // Returns a row for every row of `sheet`, or fails with Refused and returns none of them.
@@ -30,13 +30,24 @@ pub fn declare(version: Version, sheet: Str) -> Text {
   {
     var unread = Entries.of(sheet)
     spec var done: List<Row> = []
-    while unread.next() is some(entry) {
+    spec var are_rows_full = true
+    while unread.next() is some(found) {
+      invariant (are_rows_full and unread.is_rest_well_formed()) == is_well_formed(sheet)
+
       // No row is skipped or read twice.
-      invariant done + unread.remaining() == rows_of(sheet)
-      invariant unread.is_rest_well_formed() == is_well_formed(sheet)
+      invariant if are_rows_full { done + unread.remaining() == rows_of(sheet) }
       invariant every key: (Text, Text) { seen.has(key) == lists(done, key.0, key.1) }
-      invariant problems.is_empty() == are_right(version, done)
+      invariant problems.is_empty() == (are_rows_full and are_right(version, done))
       invariant if problems.is_empty() { has_values_for(version, done, output.rows()) }
+
+      entry = match found {
+        :entry(entry) => entry
+        :wrong_cell_count(line) => {
+          spec are_rows_full = false
+          problems.push(csv_problem(line, :wrong_cell_count))
+          continue
+        }
+      }
 
       spec done += [entry.row()]
       is_new = seen.add((entry.food, entry.nutrient))
@@ -48,8 +59,8 @@ pub fn declare(version: Version, sheet: Str) -> Text {
       }
     }
 
-    prove done == rows_of(sheet)
-    prove is_well_formed(sheet)
+    prove if are_rows_full { done == rows_of(sheet) }
+    prove are_rows_full == is_well_formed(sheet)
     prove problems.is_empty() == sheet_rules.is_declarable(version, sheet)
   } catch e {
     prove not is_well_formed(sheet)
@@ -58,13 +69,17 @@ pub fn declare(version: Version, sheet: Str) -> Text {
         line: column.line,
         message: "there's no {column.name} column",
       }
-      csv.ParseError(error) => Problem { line: error.line, message: "{error.kind.message()}" }
+      csv.ParseError(error) => csv_problem(error.line, error.kind)
     })
   }
 
   prove problems.is_empty() == sheet_rules.is_declarable(version, sheet)
   if not problems.is_empty() { fail Refused { problems } }
   output.into_text()
+}
+
+fn csv_problem(line: Int, kind: csv.ErrorKind) -> Problem {
+  Problem { line, message: "{kind.message()}" }
 }
 
 type BadEntry = repeated | not_a_number(Text)
