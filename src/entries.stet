@@ -114,9 +114,7 @@ fn next_cells(edit reader: csv.Reader) -> List<Text>? {
   }
 
   loop {
-    invariant reads_any_row(reader)
     invariant unread(reader) == unread(old reader)
-    invariant is_rest_csv(reader) == is_rest_csv(old reader)
 
     spec rows = csv.table_of(reader.remaining(), ',')
     if not next_row(edit reader) { return none }

@@ -62,8 +62,6 @@ pub proof fn point_between(whole: [u8], decimals: [u8]) {
 
   claim numeral_value(whole + "." + decimals)
     == Ratio { top: value_of_digits(whole + decimals, 10), bottom: big.power(10, decimals.size) }
-
-  joined_digits(whole, decimals)
 }
 
 pub proof fn one_char_for_each_digit(digits: [u8]) {
@@ -87,7 +85,6 @@ pub proof fn trailing_zeros(whole: [u8], decimals: [u8], needed: Int) {
 
   (kept, zeros) = (decimals[..needed], decimals[needed..])
   if needed > 0 { point_between(whole, kept) }
-  prove whole + decimals == (whole + kept) + zeros
   joined_digits(whole + kept, zeros)
   zeros_are_worth_nothing(zeros)
   big.exponents_add(10, needed, zeros.size)

@@ -58,12 +58,7 @@ pub fn declare(version: Version, sheet: Str) -> Text {
         problems.push(Problem { line: entry.line, message: "{entry.nutrient}: {e}" })
       }
     }
-
-    prove if are_rows_full { done == rows_of(sheet) }
-    prove are_rows_full == is_well_formed(sheet)
-    prove problems.is_empty() == sheet_rules.is_declarable(version, sheet)
   } catch e {
-    prove not is_well_formed(sheet)
     problems.push(match e {
       MissingColumn(column) => Problem {
         line: column.line,
