@@ -62,6 +62,19 @@ test "a missing column is reported, even with no rows" {
   expect problems("food,nutrient,amount\n") == ["line 1: there's no unit column"]
 }
 
+test "a wrong header is reported at its own line, below any blank rows" {
+  expect problems(",,\n\nfood,nutrient,amount\n") == ["line 3: there's no unit column"]
+  expect problems(" \nfood,nutrient,amount,unit,Unit\n")
+    == ["line 2: {csv.ErrorKind.duplicate_column.message()}"]
+}
+
+test "a quote that's out of place is refused, and ends the list of wrong rows" {
+  expect problems("{header}a,salt,1,g\na, \"vitamin C\",1,mg\nb,salt,1,g\n") == [
+    "line 2: salt: this version has no rules for the nutrient",
+    "line 3: {csv.ErrorKind.bare_quote.message()}",
+  ]
+}
+
 test "a column can't be given twice, in any case" {
   expect problems("food,nutrient,amount,unit,{each("amount", " Amount")}\na,fat,1,g,2\n")
     == ["line 1: {csv.ErrorKind.duplicate_column.message()}"]
