@@ -8,6 +8,16 @@
 - **What is the declared amount of "less than 1 g", when a percentage is based on it?** SPEC.md
   doesn't say, and we don't guess. The table gives the number that the wording counts as, or else
   the percentage is a missing rule.
+- **Should a table that contradicts itself be refused?** Today it's followed as written. `amount any
+  -> say "less than 0.1 g"` prints that for 50 g. Two ranges may say the same words and count them as
+  different numbers, so equal wording can get different percentages. With `below 5 -> up to 2` and
+  `from 5 -> down to 1`, 4.9 g prints as 6 g and 5 g as 5 g. The last two could be checked on reading.
+- **Should a `#` that's joined to a word start a comment?** Today it doesn't, so that `Rev#2` is a
+  name. But then `say trace#checked` prints `trace#checked`. Such a word could be made to need quotes.
+- **Should a cell under an empty heading be refused?** Today it's ignored, like any other column. So
+  under `food,nutrient,unit,amount,` the row `bar,fat,g,1,5`, with a decimal comma, is read as 1 g.
+- **Should a row with no food be refused?** Today all such rows count as one food, and print with no
+  name. A sheet that names each food only on its first row is refused only if a nutrient repeats.
 
 ## Rules that must always hold
 1. My amount gets the rule of the one range that it's in before any rounding, however close it is to
@@ -27,13 +37,13 @@
   the first is reported. A repeated version, nutrient or reference line is a mistake.
 - A table file's lines end in LF or CR LF. Any other line break, such as a lone CR, is a mistake, even
   in a comment or between quotes.
-- Wording is printed as the table gives it. Nothing checks that it's true of its range.
 - An amount that's declared as 0 can still have a percentage above 0 on the exact basis.
 - Rows come out in the order that they went in. A food needn't list every nutrient of the version,
   but may not list one twice.
 - A sheet's columns may be in any order and in any case. Other columns, rows of empty cells and the
-  spaces around a cell are ignored. A heading that's given twice, in any case, refuses the sheet.
+  spaces around a cell's text are ignored. A heading that's given twice, in any case, refuses the
+  sheet.
 - The header is the first row that isn't blank. Every other row that isn't blank has to have as many
   cells as it has.
-- A row's food may be empty. All such rows count as one food.
+- A space outside a cell's quotes, as in `bar, "vitamin C"`, isn't valid CSV, and refuses the sheet.
 - Output cells are written as they are, so a spreadsheet may take one that starts with = for a formula.

@@ -58,8 +58,9 @@ fn main() {
         reference 28 g basis declared
         percent any -> nearest 1 ties even
 
-A file has one or more versions, and each has its own nutrients. Indentation is optional, `#` starts
-a comment, and a name or wording with spaces goes in double quotes.
+A file has one or more versions, and each has its own nutrients. Indentation is optional, and a
+name or wording with spaces goes in straight double quotes. A `#` starts a comment, unless it's
+between quotes or joined to the word before it, as in `Rev#2`.
 
 A nutrient has one or more `amount` lines, and one `reference` line. That gives the daily reference
 amount, and whether the percentage is worked out from the `exact` amount or the `declared` one.
@@ -100,15 +101,17 @@ They rely on what Stet's own libraries claim, including their definition of CSV.
 - A rounded figure is the multiple of the step that its rule and its ties call for, measured from the
   exact value. One rounding rule never changes a multiple of its step, and never gives less for more.
 - A percentage comes from exactly 100 × the version's basis ÷ the reference amount. On the declared
-  basis, the same declared amount always gets the same percentage.
+  basis, the same declared amount always gets the same percentage. For wording, that amount is the
+  number that it counts as.
 - A figure is printed as exactly its number, followed by its unit or %. It has all of its decimal
   places, or with `trim` no zero at their end. Wording is printed unchanged.
 - Looking up a version gives the one with that name. Declaring an amount fails when that version
   lacks the nutrient, the unit, a range or a number for the wording that it needs, and never otherwise.
 - A declared sheet has one row for each row of yours that isn't blank, in order, with the values for
   that row's own nutrient, amount and unit. Names and units match exactly, including their case.
-- A sheet is refused as a whole if its CSV or its header is wrong, or if any row has no valid amount,
-  lacks a rule or repeats a food's nutrient. It's never refused otherwise.
+- A sheet is refused as a whole if its CSV or its header is wrong, or if any row that isn't blank has
+  a cell too many or too few, has no valid amount, lacks a rule or repeats a food's nutrient. It's
+  never refused otherwise.
 - The command prints at most one sheet, and only that of the amounts that you named, by the version
   that you named in the table file that you named. Apart from `--help`, it exits with 0 only after
   writing it.
@@ -117,7 +120,7 @@ The rest is only tested:
 
 - **Reading a table file.** No proof says that the rules in memory are the ones that you wrote, under
   the version and the nutrient that you wrote them for, or that a file is accepted just if it's valid.
-- **Errors.** That covers their words and line numbers, that every wrong row is listed, and which of
+- **Errors.** That covers their words and line numbers, which wrong rows are listed, and which of
   1, 2 and 3 the command exits with.
 - **The command line.** That covers which argument is which, and that the command does print a sheet
   when nothing is wrong.
