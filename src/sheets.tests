@@ -91,3 +91,13 @@ test "a decimal comma doesn't pass for a smaller amount" {
     "line 3: {csv.ErrorKind.wrong_cell_count.message()}",
   ]
 }
+
+const split_message =
+  "there's text under the blank heading after amount, and a comma in the amount may be the cause"
+
+test "a comma doesn't cut an amount short under a header that ends in a blank heading" {
+  expect problems("food,nutrient,unit,amount,\nbar,fat,g,2,\nsoup,vitamin C,mg,1,200\n")
+    == ["line 3: {split_message}"]
+  expect problems("food,nutrient,unit,amount,\nbar,fat,g,1,5\n") == ["line 2: {split_message}"]
+  expect problems("Amount, ,unit,nutrient,food\n1,5,g,fat,bar\n") == ["line 2: {split_message}"]
+}
