@@ -6,6 +6,7 @@ pub module
 import ./src/exact
 import ./src/figures
 import ./src/nutrients
+import ./src/sheet_layout
 import ./src/sheet_rules
 import ./src/sheets
 import ./src/table_file
@@ -47,6 +48,9 @@ pub fn declare_sheet(version: Version, sheet: Str) -> Text fails Refused {
 
   // Each row gets the values for its own nutrient, amount and unit, and none is added or left out.
   claim if succeeds { sheet_rules.is_declared(version, sheet, result) }
+
+  // What may be the rest of an amount is never dropped from under a blank heading.
+  claim if sheet_layout.has_split_amount(sheet) { fails }
 
   sheets.declare(version, sheet)
 }

@@ -237,7 +237,57 @@ fn ModelVersion.tables_text(self, other: ModelNutrient) -> Text {
 
 type Divisor = Int where 1 <= it <= 40
 type Slip = unit_in_other_case | negative_amount | extra_cell | missing_cell
-data ModelRow { food: Food, name: Name, top: u8, bottom: Divisor, slip: Slip? }
+
+// What's in a column other than the four, or in its heading.
+table Filler     | cell: Str {
+  empty          | ""
+  space          | " "
+  no_break_space | "\u{a0}"
+  zero           | "0"
+}
+
+data ModelRow {
+  food: Food,
+  name: Name,
+  top: u8,
+  bottom: Divisor,
+  slip: Slip?,
+  fillers: [Filler; 3],
+}
+
+// `turn` says which of the four columns comes first, and `at` where another is put among them.
+data Layout { turn: u8, extras: Extras }
+type Extras = List<Extra> where it.size <= 3
+data Extra { at: u8, heading: Filler }
+
+fn Layout.arrange(self, cells: [Text], extra_cells: [Text]) -> List<Text> {
+  var line = List.filled_by(4, at => cells[(at + @turn) % 4])
+  for index, extra in @extras { line.insert(extra.at % (line.size + 1), extra_cells[index]) }
+  line
+}
+
+// Headings that aren't empty differ in their length, so that none is given twice.
+fn Layout.header(self) -> List<Text> {
+  extra_headings = List.filled_by(@extras.size, at => @extras[at].heading.cell.repeat(at + 1))
+  @arrange(["food", "nutrient", "amount", "unit"], extra_headings)
+}
+
+fn Layout.cells_of(self, row: ModelRow) -> List<Text> {
+  @arrange(row.cells(), row.fillers.map(filler => "{filler.cell}"))
+}
+
+fn Layout.has_text_after_amount(self, row: ModelRow) -> Bool {
+  header = @header()
+  for at in 1..header.size {
+    if header[at - 1] == "amount" and is_spaces(header[at]) {
+      return not is_spaces(@cells_of(row)[at])
+    }
+  }
+
+  false
+}
+
+fn is_spaces(cell: Str) -> Bool { cell.char_list().all(char => char is ' ' | '\u{a0}') }
 
 fn ModelRow.cells(self) -> List<Text> {
   unit = @name.unit
@@ -248,8 +298,8 @@ fn ModelRow.cells(self) -> List<Text> {
 }
 
 // Returns the row's line of output, or none if it's wrong.
-fn ModelVersion.print(self, row: ModelRow, earlier: [ModelRow]) -> Text? {
-  if row.slip is not none { return none }
+fn ModelVersion.print(self, layout: Layout, row: ModelRow, earlier: [ModelRow]) -> Text? {
+  if row.slip is not none or layout.has_text_after_amount(row) { return none }
 
   // A row whose cells don't line up with the header isn't known to be about any food.
   lined_up = earlier.filter(other => other.slip != :extra_cell and other.slip != :missing_cell)
@@ -258,15 +308,14 @@ fn ModelVersion.print(self, row: ModelRow, earlier: [ModelRow]) -> Text? {
   "{row.food.cell},{row.name.text},{values}\n"
 }
 
-// `turn` says which column comes first.
-fn line_text(cells: [Text], turn: u8, slip: Slip? = none) -> Text {
-  count = if slip == :extra_cell { 5 } else if slip == :missing_cell { 3 } else { 4 }
-  List.filled_by(count, at => cells[(at + turn) % 4]).join(",")
+fn line_text(cells: [Text], slip: Slip? = none) -> Text {
+  surplus = if slip == :extra_cell { 1 } else if slip == :missing_cell { -1 } else { 0 }
+  List.filled_by(cells.size + surplus, at => cells[at % cells.size]).join(",")
 }
 
-fn sheet_text(rows: [ModelRow], turn: u8) -> Text {
-  var lines: List<Text> = [line_text(["food", "nutrient", "amount", "unit"], turn)]
-  lines.append(rows.map(row => line_text(row.cells(), turn, row.slip)))
+fn sheet_text(rows: [ModelRow], layout: Layout) -> Text {
+  var lines: List<Text> = [line_text(layout.header())]
+  lines.append(rows.map(row => line_text(layout.cells_of(row), row.slip)))
   lines.join("\n")
 }
 
@@ -279,12 +328,12 @@ test "a sheet of several nutrients matches the model" (
   named: ModelVersion,
   other: ModelNutrient,
   rows: List<ModelRow>,
-  turn: u8,
+  layout: Layout,
 ) {
   tables = table_file.read(named.tables_text(other))
   var right_rows = List<ModelRow>(), output = "{output_header}", wrong = List<Int>()
   for at, row in rows {
-    if named.print(row, rows[..at]) is some(line) {
+    if named.print(layout, row, rows[..at]) is some(line) {
       right_rows.push(row)
       output.add(line)
     } else {
@@ -292,8 +341,8 @@ test "a sheet of several nutrients matches the model" (
     }
   }
 
-  expect wrong_lines(tables.version("B"), sheet_text(rows, turn)) == wrong
+  expect wrong_lines(tables.version("B"), sheet_text(rows, layout)) == wrong
 
   // Once the wrong rows are taken out, the rest are declared.
-  expect sheets.declare(tables.version("B"), sheet_text(right_rows, turn)) == output
+  expect sheets.declare(tables.version("B"), sheet_text(right_rows, layout)) == output
 }

@@ -69,6 +69,22 @@ pub spec fn is_blank(cells: [List<u8>]) -> Bool {
   every cell in cells { cell.trim().size == 0 }
 }
 
+// Whether it's empty or only spaces, including Unicode's, such as the no-break space.
+pub spec fn is_spaces(text: [u8]) -> Bool {
+  every char in utf8_chars(text) { is_blank_char(char) }
+}
+
+// Whether a row has text under a blank heading that's directly after the amount's. That's where the
+// 200 goes if someone types 1,200.
+pub spec fn has_split_amount(sheet: [u8]) -> Bool {
+  headings = headings_of(sheet)
+  any at in 1..headings.size {
+    headings[at - 1] == "amount".bytes
+      and is_spaces(headings[at])
+      and any cells in without_blanks(table_of(sheet))[1..] { not is_spaces(cell_at(cells, at)) }
+  }
+}
+
 spec fn cell_at(cells: [List<u8>], column: Int) -> List<u8> {
   if cells.get(column) is some(cell) { cell.trim() } else { [] }
 }
