@@ -14,8 +14,6 @@
   `from 5 -> down to 1`, 4.9 g prints as 6 g and 5 g as 5 g. The last two could be checked on reading.
 - **Should a `#` that's joined to a word start a comment?** Today it doesn't, so that `Rev#2` is a
   name. But then `say trace#checked` prints `trace#checked`. Such a word could be made to need quotes.
-- **Should a cell under an empty heading be refused?** Today it's ignored, like any other column. So
-  under `food,nutrient,unit,amount,` the row `bar,fat,g,1,5`, with a decimal comma, is read as 1 g.
 - **Should a row with no food be refused?** Today all such rows count as one food, and print with no
   name. A sheet that names each food only on its first row is refused only if a nutrient repeats.
 
@@ -27,6 +25,7 @@
 4. Only the version that I name is used.
 5. If a rule is missing, I get an error, and never a guess or a part of a label.
 6. An amount in one unit is never rounded by the rules for another.
+7. If I have text under a blank heading directly after the amount, I get an error and no values.
 
 ## Other rules
 - Names of versions, nutrients, foods and units have to match exactly, including their case.
@@ -40,9 +39,13 @@
 - An amount that's declared as 0 can still have a percentage above 0 on the exact basis.
 - Rows come out in the order that they went in. A food needn't list every nutrient of the version,
   but may not list one twice.
-- A sheet's columns may be in any order and in any case. Other columns, rows of empty cells and the
-  spaces around a cell's text are ignored. A heading that's given twice, in any case, refuses the
-  sheet.
+- A sheet's columns may be in any order and in any case. Rows of empty cells and the spaces around a
+  cell's text are ignored. So are other columns, with or without a heading, except as rule 7 says. A
+  heading that's given twice, in any case, refuses the sheet.
+- The heading after `amount`, or a cell under it, is blank if it has only spaces of any kind, such as
+  no-break spaces.
+- A wrong row is listed once. If it has the wrong number of cells or text under that blank heading,
+  its message gives each of those that applies, and nothing else.
 - The header is the first row that isn't blank. Every other row that isn't blank has to have as many
   cells as it has.
 - A space outside a cell's quotes, as in `bar, "vitamin C"`, isn't valid CSV, and refuses the sheet.

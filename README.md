@@ -22,6 +22,11 @@ Its arguments are the table file, the version to use, and a CSV file of amounts 
 defaults to standard input. The CSV needs the columns `food`, `nutrient`, `amount` and `unit`. An
 amount is a decimal of any length, such as `2.25`, or a fraction, such as `10/3`.
 
+A comma in an amount, as in `1,200` or `1,5`, splits it into two cells. So if the heading directly
+after `amount` is blank, a row with text in that column is wrong. Other extra columns are ignored.
+**If a named column follows `amount`, the sheet can't show this slip.** Under
+`food,nutrient,unit,amount,note`, the row `soup,sodium,mg,1,200` is read as 1 mg, with the note 200.
+
 If any row is wrong or lacks a rule, it lists those rows on standard error and prints no values. The
 list ends at a wrong header, a stray quote or a lone CR, since the rows after it can't be read. It
 exits with 1 for a mistake in the tables, the version or the amounts, with 2 for a wrong command line
@@ -110,8 +115,8 @@ They rely on what Stet's own libraries claim, including their definition of CSV.
 - A declared sheet has one row for each row of yours that isn't blank, in order, with the values for
   that row's own nutrient, amount and unit. Names and units match exactly, including their case.
 - A sheet is refused as a whole if its CSV or its header is wrong, or if any row that isn't blank has
-  a cell too many or too few, has no valid amount, lacks a rule or repeats a food's nutrient. It's
-  never refused otherwise.
+  a cell too many or too few, has text under a blank heading directly after `amount`, has no valid
+  amount, lacks a rule or repeats a food's nutrient. It's never refused otherwise.
 - The command prints at most one sheet, and only that of the amounts that you named, by the version
   that you named in the table file that you named. Apart from `--help`, it exits with 0 only after
   writing it.

@@ -2,13 +2,26 @@
 import csv
 import system
 import ./sheet_layout {
-  Columns, Row, headings_of, is_blank, is_each_new, is_well_formed, rows_of, without_blanks,
+  Columns, Row, headings_of, is_blank, is_each_new, is_text_at, is_well_formed, rows_of,
+  without_blanks,
 }
 
-pub data Entry { line: Int, food: Text, nutrient: Text, amount: Text, unit: Text }
+pub data Entry { food: Text, nutrient: Text, amount: Text, unit: Text }
 
 // A row with a cell too many or too few has no entry, since any of its cells may be out of place.
-pub type Found = entry(Entry) | wrong_cell_count(line: Int)
+pub data Found { line: Int, entry: Entry?, slips: List<Slip> }
+
+// What can be wrong with a row, whatever the tables say.
+pub type Slip = wrong_cell_count | split_amount
+
+pub Slip is Shown {
+  fn text(self) -> Text {
+    match self {
+      :wrong_cell_count => "{csv.ErrorKind.wrong_cell_count.message()}"
+      :split_amount => "there's text under the blank heading after amount, and a comma in the amount may be the cause"
+    }
+  }
+}
 
 pub data MissingColumn { line: Int, name: Text }
 
@@ -21,6 +34,7 @@ pub type Entries {
   nutrient: Int,
   amount: Int,
   unit: Int,
+  is_unnamed_after_amount: Bool,
 }
   claim reads_any_row(@reader)
 
@@ -31,7 +45,11 @@ pub spec fn Entry.row(self) -> Row {
 pub spec fn Entries.remaining(self) -> List<Row> { @columns().rows_in(unread(@reader)) }
 
 pub spec fn Entries.is_rest_well_formed(self) -> Bool {
-  is_rest_csv(@reader) and every cells in unread(@reader) { cells.size == @width }
+  is_rest_csv(@reader) and every cells in unread(@reader) { @has_no_slip(cells) }
+}
+
+spec fn Entries.has_no_slip(self, cells: [List<u8>]) -> Bool {
+  cells.size == @width and not (@is_unnamed_after_amount and is_text_at(cells, @amount + 1))
 }
 
 spec fn Entries.columns(self) -> Columns {
@@ -70,29 +88,45 @@ pub fn Entries.of(sheet: Str) -> Entries {
   nutrient = column(headings, "nutrient", line)
   amount = column(headings, "amount", line)
   unit = column(headings, "unit", line)
-  Entries { reader, width: headings.size, food, nutrient, amount, unit }
+  is_unnamed_after_amount = headings.get(amount + 1) is some(heading) and heading.is_blank()
+  Entries { reader, width: headings.size, food, nutrient, amount, unit, is_unnamed_after_amount }
 }
 
 pub fn Entries.next(edit self) -> Found? {
   claim (old self).is_rest_well_formed()
-    == (succeeds and result is not some(:wrong_cell_count(_)) and @is_rest_well_formed())
+    == (succeeds
+      and (result is not some(found) or found.slips.is_empty())
+      and @is_rest_well_formed())
   claim if succeeds {
     match result {
-      some(:entry(entry)) => (old self).remaining() == [entry.row()] + @remaining()
-      some(:wrong_cell_count(_)) => true
+      some(Found { entry: some(entry), .. }) =>
+        (old self).remaining() == [entry.row()] + @remaining()
+      some(found) => not found.slips.is_empty()
       none => (old self).remaining().size == 0 and @is_rest_well_formed()
     }
   }
 
   cells = try next_cells(edit @reader)
-  if cells.size != @width { return :wrong_cell_count(@reader.line) }
-  :entry(Entry {
-    line: @reader.line,
+  (line, slips) = (@reader.line, @slips_in(cells))
+  if cells.size != @width { return Found { line, entry: none, slips } }
+  entry = Entry {
     food: cells[@food],
     nutrient: cells[@nutrient],
     amount: cells[@amount],
     unit: cells[@unit],
-  })
+  }
+
+  Found { line, entry, slips }
+}
+
+fn Entries.slips_in(self, cells: [Text]) -> List<Slip> {
+  var slips = List<Slip>()
+  if cells.size != @width { slips.push(:wrong_cell_count) }
+  if @is_unnamed_after_amount and cells.get(@amount + 1) is some(cell) and not cell.is_blank() {
+    slips.push(:split_amount)
+  }
+
+  slips
 }
 
 // Returns the cells of the next row that isn't blank, without the spaces around them. Spreadsheets

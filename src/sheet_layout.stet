@@ -31,13 +31,15 @@ spec fn columns_of(sheet: [u8]) -> Columns? {
   Columns { food, nutrient, amount, unit }
 }
 
-// Whether it's CSV with a cell under each heading, the four columns, and no heading twice.
+// Whether it's CSV with a cell under each heading, the four columns, no heading twice and no split
+// amount.
 pub spec fn is_well_formed(sheet: [u8]) -> Bool {
   headings = headings_of(sheet)
   csv.is_table(csv.without_bom(sheet, true), ',', system.no_limit)
     and columns_of(sheet) is not none
     and is_each_new(headings)
     and every cells in without_blanks(table_of(sheet)) { cells.size == headings.size }
+    and not has_split_amount(sheet)
 }
 
 pub spec fn is_each_new(headings: [List<u8>]) -> Bool {
@@ -81,8 +83,12 @@ pub spec fn has_split_amount(sheet: [u8]) -> Bool {
   any at in 1..headings.size {
     headings[at - 1] == "amount".bytes
       and is_spaces(headings[at])
-      and any cells in without_blanks(table_of(sheet))[1..] { not is_spaces(cell_at(cells, at)) }
+      and any cells in without_blanks(table_of(sheet))[1..] { is_text_at(cells, at) }
   }
+}
+
+pub spec fn is_text_at(cells: [List<u8>], column: Int) -> Bool {
+  not is_spaces(cell_at(cells, column))
 }
 
 spec fn cell_at(cells: [List<u8>], column: Int) -> List<u8> {

@@ -30,32 +30,34 @@ pub fn declare(version: Version, sheet: Str) -> Text {
   {
     var unread = Entries.of(sheet)
     spec var done: List<Row> = []
-    spec var are_rows_full = true
+    spec var has_no_slips = true
     while unread.next() is some(found) {
-      invariant (are_rows_full and unread.is_rest_well_formed()) == is_well_formed(sheet)
+      invariant (has_no_slips and unread.is_rest_well_formed()) == is_well_formed(sheet)
 
       // No row is skipped or read twice.
-      invariant if are_rows_full { done + unread.remaining() == rows_of(sheet) }
+      invariant if has_no_slips { done + unread.remaining() == rows_of(sheet) }
       invariant every key: (Text, Text) { seen.has(key) == lists(done, key.0, key.1) }
-      invariant problems.is_empty() == (are_rows_full and are_right(version, done))
+      invariant problems.is_empty() == (has_no_slips and are_right(version, done))
       invariant if problems.is_empty() { has_values_for(version, done, output.rows()) }
 
-      entry = match found {
-        :entry(entry) => entry
-        :wrong_cell_count(line) => {
-          spec are_rows_full = false
-          problems.push(csv_problem(line, :wrong_cell_count))
-          continue
-        }
+      if not found.slips.is_empty() {
+        spec has_no_slips = false
+        problems.push(Problem {
+          line: found.line,
+          message: found.slips.map(slip => "{slip}").join("; "),
+        })
       }
 
+      // A row with a slip is listed just once, but a later row can still repeat it.
+      entry = found.entry else continue
       spec done += [entry.row()]
       is_new = seen.add((entry.food, entry.nutrient))
+      if not found.slips.is_empty() { continue }
       {
         if not is_new { fail BadEntry.repeated }
         output.add(declared_row(version, entry))
       } catch e {
-        problems.push(Problem { line: entry.line, message: "{entry.nutrient}: {e}" })
+        problems.push(Problem { line: found.line, message: "{entry.nutrient}: {e}" })
       }
     }
   } catch e {
@@ -64,17 +66,13 @@ pub fn declare(version: Version, sheet: Str) -> Text {
         line: column.line,
         message: "there's no {column.name} column",
       }
-      csv.ParseError(error) => csv_problem(error.line, error.kind)
+      csv.ParseError(error) => Problem { line: error.line, message: "{error.kind.message()}" }
     })
   }
 
   prove problems.is_empty() == sheet_rules.is_declarable(version, sheet)
   if not problems.is_empty() { fail Refused { problems } }
   output.into_text()
-}
-
-fn csv_problem(line: Int, kind: csv.ErrorKind) -> Problem {
-  Problem { line, message: "{kind.message()}" }
 }
 
 type BadEntry = repeated | not_a_number(Text)

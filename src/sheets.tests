@@ -101,3 +101,35 @@ test "a comma doesn't cut an amount short under a header that ends in a blank he
   expect problems("food,nutrient,unit,amount,\nbar,fat,g,1,5\n") == ["line 2: {split_message}"]
   expect problems("Amount, ,unit,nutrient,food\n1,5,g,fat,bar\n") == ["line 2: {split_message}"]
 }
+
+test "a heading or a cell of only spaces is blank, whichever spaces they are" {
+  blank_header = "food,nutrient,unit,amount,{each("", " ", "\u{a0}")}\n"
+  expect problems("{blank_header}bar,fat,g,1,5\n") == ["line 2: {split_message}"]
+  expect declared("{blank_header}bar,fat,g,1.5,{each("", " ", "\u{a0}")}\n")
+    == "{output_header}bar,fat,1.5 g,2%\n"
+}
+
+test "every other extra column is ignored, with or without a heading" {
+  sheet = each(
+    ",food,nutrient,unit,amount,note,\n0,bar,fat,g,1.5,second test,checked\n",
+    ",food,nutrient,unit,amount\n5,bar,fat,g,1.5\n",
+    "food,nutrient,unit,amount,,\nbar,fat,g,1.5,,checked\n",
+    "food,nutrient,amount,unit,\nbar,fat,1.5,g,checked\n",
+  )
+  expect declared(sheet) == "{output_header}bar,fat,1.5 g,2%\n"
+}
+
+test "a split amount is listed once and in order, whatever else is wrong with its row" {
+  rows = [
+    "a,fat,g,1,5", "a,fat,g,1.5,", "a,fat,g,2,5", "a,salt,g,x,y", "b,fat,g,1,200,", "c,fat,g,1",
+  ]
+  count_message = "{csv.ErrorKind.wrong_cell_count.message()}"
+  expect problems("food,nutrient,unit,amount,\n{rows.join("\n")}") == [
+    "line 2: {split_message}",
+    "line 3: fat: this food already has an amount for it",
+    "line 4: {split_message}",
+    "line 5: {split_message}",
+    "line 6: {count_message}; {split_message}",
+    "line 7: {count_message}",
+  ]
+}
