@@ -133,3 +133,11 @@ test "a split amount is listed once and in order, whatever else is wrong with it
     "line 7: {count_message}",
   ]
 }
+
+test "a row with no food is refused, and doesn't take the name from the row above" {
+  expect problems("{header}bar,fat,2,g\n,vitamin C,100,mg\n") == ["line 3: the food is missing"]
+  expect problems("{header},,,\nbar,fat,x,g\n\" \",fat,3,g\n") == [
+    `line 3: fat: expected an amount such as 2.5 or 10/3, but found "x"`,
+    "line 4: the food is missing",
+  ]
+}
