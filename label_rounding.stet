@@ -52,5 +52,10 @@ pub fn declare_sheet(version: Version, sheet: Str) -> Text fails Refused {
   // What may be the rest of an amount is never dropped from under a blank heading.
   claim if sheet_layout.has_split_amount(sheet) { fails }
 
+  // Every value is printed beside the name of a food.
+  claim if succeeds {
+    every cells in sheet_layout.table_of(result)[1..] { not sheet_layout.is_spaces(cells[0]) }
+  }
+
   sheets.declare(version, sheet)
 }

@@ -208,6 +208,8 @@ table Food | cell: Str {
   bar      | "bar"
   big_bar  | "Bar"
   soup     | `"soup, ""hot"""`
+  empty    | ""
+  spaces   | "\" \u{a0}\""
 }
 
 table Name  | text: Str   | unit: Str {
@@ -299,6 +301,7 @@ fn ModelRow.cells(self) -> List<Text> {
 
 // Returns the row's line of output, or none if it's wrong.
 fn ModelVersion.print(self, layout: Layout, row: ModelRow, earlier: [ModelRow]) -> Text? {
+  if row.food is :empty | :spaces { return none }
   if row.slip is not none or layout.has_text_after_amount(row) { return none }
 
   // A row whose cells don't line up with the header isn't known to be about any food.
