@@ -14,8 +14,6 @@
   `from 5 -> down to 1`, 4.9 g prints as 6 g and 5 g as 5 g. The last two could be checked on reading.
 - **Should a `#` that's joined to a word start a comment?** Today it doesn't, so that `Rev#2` is a
   name. But then `say trace#checked` prints `trace#checked`. Such a word could be made to need quotes.
-- **Should a row with no food be refused?** Today all such rows count as one food, and print with no
-  name. A sheet that names each food only on its first row is refused only if a nutrient repeats.
 
 ## Rules that must always hold
 1. My amount gets the rule of the one range that it's in before any rounding, however close it is to
@@ -26,6 +24,7 @@
 5. If a rule is missing, I get an error, and never a guess or a part of a label.
 6. An amount in one unit is never rounded by the rules for another.
 7. If I have text under a blank heading directly after the amount, I get an error and no values.
+8. Every value that's printed belongs to a food that I named on its own row.
 
 ## Other rules
 - Names of versions, nutrients, foods and units have to match exactly, including their case.
@@ -42,10 +41,10 @@
 - A sheet's columns may be in any order and in any case. Rows of empty cells and the spaces around a
   cell's text are ignored. So are other columns, with or without a heading, except as rule 7 says. A
   heading that's given twice, in any case, refuses the sheet.
-- The heading after `amount`, or a cell under it, is blank if it has only spaces of any kind, such as
-  no-break spaces.
-- A wrong row is listed once. If it has the wrong number of cells or text under that blank heading,
-  its message gives each of those that applies, and nothing else.
+- A food, the heading after `amount` or a cell under that heading is blank if it has only spaces of
+  any kind, such as no-break spaces.
+- A wrong row is listed once. If it has the wrong number of cells, no food or text under that blank
+  heading, its message gives each of those that applies, and nothing else.
 - The header is the first row that isn't blank. Every other row that isn't blank has to have as many
   cells as it has.
 - A space outside a cell's quotes, as in `bar, "vitamin C"`, isn't valid CSV, and refuses the sheet.

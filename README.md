@@ -20,7 +20,8 @@ prints
 
 Its arguments are the table file, the version to use, and a CSV file of amounts per serving, which
 defaults to standard input. The CSV needs the columns `food`, `nutrient`, `amount` and `unit`. An
-amount is a decimal of any length, such as `2.25`, or a fraction, such as `10/3`.
+amount is a decimal of any length, such as `2.25`, or a fraction, such as `10/3`. Each row that
+isn't blank has to name its food, which is never taken from the row above, so unmerge merged cells.
 
 A comma in an amount, as in `1,200` or `1,5`, splits it into two cells. So if the heading directly
 after `amount` is blank, a row with text in that column is wrong. Other extra columns are ignored.
@@ -113,10 +114,11 @@ They rely on what Stet's own libraries claim, including their definition of CSV.
 - Looking up a version gives the one with that name. Declaring an amount fails when that version
   lacks the nutrient, the unit, a range or a number for the wording that it needs, and never otherwise.
 - A declared sheet has one row for each row of yours that isn't blank, in order, with the values for
-  that row's own nutrient, amount and unit. Names and units match exactly, including their case.
+  that row's own food, nutrient, amount and unit. Names and units match exactly, including their case.
 - A sheet is refused as a whole if its CSV or its header is wrong, or if any row that isn't blank has
-  a cell too many or too few, has text under a blank heading directly after `amount`, has no valid
-  amount, lacks a rule or repeats a food's nutrient. It's never refused otherwise.
+  a cell too many or too few, has text under a blank heading directly after `amount`, has a food
+  that's empty or only spaces, has no valid amount, lacks a rule or repeats a food's nutrient. It's
+  never refused otherwise.
 - The command prints at most one sheet, and only that of the amounts that you named, by the version
   that you named in the table file that you named. Apart from `--help`, it exits with 0 only after
   writing it.
@@ -133,5 +135,6 @@ The rest is only tested:
 A separate, slow model checks generated tables from their text to the printed sheet. Each nutrient's
 amounts and percentages have up to four ranges, with gaps. It tries decimals and fractions on and
 beside each boundary and tie of the amounts, does the same for percentages on either basis, and tries
-sheets that mix foods, nutrients, units and wrong rows. Its sweeps stop by 16 units or 16%. A script
-runs the built command on a million rows, and on an amount with a million decimal places.
+sheets that mix foods, nutrients, units, extra columns and wrong rows. Its sweeps stop by 16 units or
+16%. A script runs the built command on a million rows, and on an amount with a million decimal
+places.

@@ -12,12 +12,13 @@ pub data Entry { food: Text, nutrient: Text, amount: Text, unit: Text }
 pub data Found { line: Int, entry: Entry?, slips: List<Slip> }
 
 // What can be wrong with a row, whatever the tables say.
-pub type Slip = wrong_cell_count | split_amount
+pub type Slip = wrong_cell_count | no_food | split_amount
 
 pub Slip is Shown {
   fn text(self) -> Text {
     match self {
       :wrong_cell_count => "{csv.ErrorKind.wrong_cell_count.message()}"
+      :no_food => "the food is missing"
       :split_amount => "there's text under the blank heading after amount, and a comma in the amount may be the cause"
     }
   }
@@ -49,7 +50,9 @@ pub spec fn Entries.is_rest_well_formed(self) -> Bool {
 }
 
 spec fn Entries.has_no_slip(self, cells: [List<u8>]) -> Bool {
-  cells.size == @width and not (@is_unnamed_after_amount and is_text_at(cells, @amount + 1))
+  cells.size == @width
+    and is_text_at(cells, @food)
+    and not (@is_unnamed_after_amount and is_text_at(cells, @amount + 1))
 }
 
 spec fn Entries.columns(self) -> Columns {
@@ -122,6 +125,7 @@ pub fn Entries.next(edit self) -> Found? {
 fn Entries.slips_in(self, cells: [Text]) -> List<Slip> {
   var slips = List<Slip>()
   if cells.size != @width { slips.push(:wrong_cell_count) }
+  if cells.get(@food) is some(food) and food.is_blank() { slips.push(:no_food) }
   if @is_unnamed_after_amount and cells.get(@amount + 1) is some(cell) and not cell.is_blank() {
     slips.push(:split_amount)
   }

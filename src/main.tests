@@ -48,6 +48,18 @@ test "one missing rule means no label at all" with scenarios {
   })
 }
 
+test "a split amount or a row with no food means no label at all" with scenarios {
+  with_tool(() => {
+    sheet = "food,nutrient,unit,amount,\nbar,fat,g,2,\n,fiber,g,1,\nbar,salt,g,1,\nsoup,fat,g,1,5\n"
+    expect run_command("tables 2020", input: sheet) == refusal(1, [
+      "standard input: line 3: the food is missing",
+      "standard input: line 4: salt: this version has no rules for the nutrient",
+      "standard input: line 5: there's text under the blank heading after amount, "
+        + "and a comma in the amount may be the cause",
+    ])
+  })
+}
+
 test "a mistake in the tables or the version is reported" with scenarios {
   with_tool(() => {
     expect run_command("tables 2015 amounts")

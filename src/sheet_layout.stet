@@ -31,8 +31,8 @@ spec fn columns_of(sheet: [u8]) -> Columns? {
   Columns { food, nutrient, amount, unit }
 }
 
-// Whether it's CSV with a cell under each heading, the four columns, no heading twice and no split
-// amount.
+// Whether it's CSV with a cell under each heading, the four columns, no heading twice, no split
+// amount and a food in each row.
 pub spec fn is_well_formed(sheet: [u8]) -> Bool {
   headings = headings_of(sheet)
   csv.is_table(csv.without_bom(sheet, true), ',', system.no_limit)
@@ -40,6 +40,7 @@ pub spec fn is_well_formed(sheet: [u8]) -> Bool {
     and is_each_new(headings)
     and every cells in without_blanks(table_of(sheet)) { cells.size == headings.size }
     and not has_split_amount(sheet)
+    and every row in rows_of(sheet) { not is_spaces(row.food) }
 }
 
 pub spec fn is_each_new(headings: [List<u8>]) -> Bool {

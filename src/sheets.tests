@@ -82,7 +82,7 @@ test "a column can't be given twice, in any case" {
 
 test "a row with only a note isn't skipped as blank" {
   expect problems("food,nutrient,amount,unit,note\n,,,,1 g of fat\n")
-    == [`line 2: : expected an amount such as 2.5 or 10/3, but found ""`]
+    == ["line 2: the food is missing"]
 }
 
 test "a decimal comma doesn't pass for a smaller amount" {
@@ -139,5 +139,18 @@ test "a row with no food is refused, and doesn't take the name from the row abov
   expect problems("{header},,,\nbar,fat,x,g\n\" \",fat,3,g\n") == [
     `line 3: fat: expected an amount such as 2.5 or 10/3, but found "x"`,
     "line 4: the food is missing",
+  ]
+}
+
+test "rows with no food aren't repeats of each other, and blank rows are still ignored" {
+  food = each("", " ", "\t", "\u{a0}", "\u{3000}")
+  expect problems("{header}{food},fat,1,g\n , ,,\n{food},fat,2,g\nbar,fat,3,g\n")
+    == ["line 2: the food is missing", "line 4: the food is missing"]
+}
+
+test "a row with no food and another slip is listed once, with both" {
+  expect problems("food,nutrient,unit,amount,\n,fat,g,1,5\n,fat,g\n") == [
+    "line 2: the food is missing; {split_message}",
+    "line 3: {csv.ErrorKind.wrong_cell_count.message()}; the food is missing",
   ]
 }
