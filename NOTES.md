@@ -45,6 +45,7 @@
   any kind, such as no-break spaces.
 - A wrong row is listed once. If it has the wrong number of cells, no food or text under that blank
   heading, its message gives each of those that applies, and nothing else.
+- In the text of `Refused`, a line break or other control character from a cell is shown as U+FFFD.
 - The header is the first row that isn't blank. Every other row that isn't blank has to have as many
   cells as it has.
 - A space outside a cell's quotes, as in `bar, "vitamin C"`, isn't valid CSV, and refuses the sheet.

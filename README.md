@@ -52,7 +52,8 @@ fn main() {
 ```
 
 `read_tables` fails with a `TableError`, `version` with an `UnknownVersion`, and `declare` with a
-`MissingRule`. label_rounding.stet lists all that's public.
+`MissingRule`. `declare_sheet` fails with `Refused`, whose text is its problems in order, one to a
+line. label_rounding.stet lists all that's public.
 
 ## The table format
 

@@ -1,5 +1,6 @@
 // Turns a CSV sheet of exact amounts into a sheet of the values to print.
 import csv
+import printf
 import ./entries { Entries, Entry, MissingColumn }
 import ./exact { Fraction }
 import ./nutrients { Amount }
@@ -17,6 +18,13 @@ pub Problem is Shown {
 // Every row that's wrong, in order. A wrong header, a stray quote or a lone CR is the last one,
 // since the rows after it can't be read.
 pub data Refused { problems: List<Problem> }
+
+pub Refused is Shown {
+  // A message may quote a cell that has a line break in it.
+  fn text(self) -> Text {
+    @problems.map(problem => printf.replace_control_chars("{problem}")).join("\n")
+  }
+}
 
 // Returns a row for every row of `sheet`, or fails with Refused and returns none of them.
 pub fn declare(version: Version, sheet: Str) -> Text {
