@@ -1,20 +1,5 @@
 # Notes
 
-## Open questions
-- **May a value just under a boundary print as the boundary?** SPEC.md says that it "stays under
-  it". We take that to be about which range applies. With steps of 0.5 below 5 g, 4.9 g gets that
-  range's rule and prints as 5.0 g, since that's the nearest step. It's never looked up or rounded
-  again. A table that wants the printed number to stay below 5 can round that range down.
-- **What is the declared amount of "less than 1 g", when a percentage is based on it?** SPEC.md
-  doesn't say, and we don't guess. The table gives the number that the wording counts as, or else
-  the percentage is a missing rule.
-- **Should a table that contradicts itself be refused?** Today it's followed as written. `amount any
-  -> say "less than 0.1 g"` prints that for 50 g. Two ranges may say the same words and count them as
-  different numbers, so equal wording can get different percentages. With `below 5 -> up to 2` and
-  `from 5 -> down to 1`, 4.9 g prints as 6 g and 5 g as 5 g. The last two could be checked on reading.
-- **Should a `#` that's joined to a word start a comment?** Today it doesn't, so that `Rev#2` is a
-  name. But then `say trace#checked` prints `trace#checked`. Such a word could be made to need quotes.
-
 ## Rules that must always hold
 1. My amount gets the rule of the one range that it's in before any rounding, however close it is to
    a boundary.
@@ -27,6 +12,12 @@
 8. Every value that's printed belongs to a food that I named on its own row.
 
 ## Other rules
+- SPEC.md's "stays under it" is about which range applies. With steps of 0.5 below 5 g, 4.9 g gets
+  that range's rule and prints as 5 g. It's never looked up or rounded again.
+- Wording on the declared basis needs `counts as`, or the percentage is a missing rule.
+- A table is followed as written, even where its wording is untrue or its ranges disagree with each
+  other.
+- A `#` that's joined to a word is part of that word, so `say trace#checked` prints `trace#checked`.
 - Names of versions, nutrients, foods and units have to match exactly, including their case.
 - Units are never converted. An amount or a reference in another unit than its nutrient's is refused.
 - A number has no sign, exponent or thousands separator, and its decimal mark is a point. A table's

@@ -96,6 +96,10 @@ Ranges may not overlap. They may leave a gap, and a number that falls in it is a
 There's no default for ties or for the basis. A rounded number has as many decimal places as its
 step, so a step of 0.5 prints `2.0 g`. End the rule with `trim` to get `2 g`.
 
+A table is followed as written, even where its wording is untrue or its ranges disagree with each
+other. `amount any -> say "less than 0.1 g"` prints that for 50 g. With `below 5 -> up to 2` and
+`from 5 -> down to 1`, 4.9 g prints as 6 g and 5 g as 5 g.
+
 ## What's proved, and what's tested
 
 These are proved for every amount, every sheet and all tables, once the tables have been read into

@@ -154,3 +154,25 @@ test "a row with no food and another slip is listed once, with both" {
     "line 3: {csv.ErrorKind.wrong_cell_count.message()}; the food is missing",
   ]
 }
+
+test "an amount just under a boundary may print as the boundary" {
+  rules = table_file.read(sample)
+  expect declare(rules.version("2010"), "{header} , ,,\nbar,fat,4.9,g\n")
+    == "{output_header}bar,fat,5 g,8%\n"
+}
+
+test "a table is followed as written, even where its ranges disagree" {
+  text = """
+    version 1
+      nutrient fat in g
+        amount below 5 -> up to 2
+        amount from 5  -> down to 1
+        reference none
+      nutrient fiber in g
+        amount any -> say trace#checked
+        reference none
+    """
+  rules = table_file.read(text)
+  expect declare(rules.version("1"), "{header}a,fat,4.9,g\nb,fat,5,g\nb,fiber,50,g\n")
+    == "{output_header}a,fat,6 g,\nb,fat,5 g,\nb,fiber,trace#checked,\n"
+}
