@@ -156,7 +156,6 @@ fn next_cells(edit reader: csv.Reader) -> List<Text>? {
 
     spec rows = csv.table_of(reader.remaining(), ',')
     if not next_row(edit reader) { return none }
-    prove rows == [rows[0]] + rows[1..]
     proof sheet_layout.split_off_first(rows[0], rows[1..])
     cells: List<Text> = reader.row.map(cell => cell.trim())
     prove every at, cell in cells { cell == rows[0][at].trim() }
