@@ -7,9 +7,14 @@
 3. A percentage comes from the basis that my version names, and never from the other one.
 4. Only the version that I name is used.
 5. If a rule is missing, I get an error, and never a guess or a part of a label.
-6. An amount in one unit is never rounded by the rules for another.
+6. An amount in one unit is never rounded by the rules for another, unless it has first been
+   converted exactly to that unit.
 7. If I have text under a blank heading directly after the amount, I get an error and no values.
 8. Every value that's printed belongs to a food that I named on its own row.
+9. Each portion's figures come from the exact amount in that portion, never from another portion's
+   rounded figures.
+10. The same quantity gets the same label, whichever of the convertible units and sizes I write it in.
+11. A weight is never taken for a volume, or the reverse.
 
 ## Other rules
 - SPEC.md's "stays under it" is about which range applies. With steps of 0.5 below 5 g, 4.9 g gets
@@ -18,8 +23,9 @@
 - A table is followed as written, even where its wording is untrue or its ranges disagree with each
   other.
 - A `#` that's joined to a word is part of that word, so `say trace#checked` prints `trace#checked`.
-- Names of versions, nutrients, foods and units have to match exactly, including their case.
-- Units are never converted. An amount or a reference in another unit than its nutrient's is refused.
+- Names of versions, nutrients, foods, portions and units have to match exactly, including their case.
+- An amount is converted only among `g`, `mg`, `mcg` and `µg`, with either Unicode µ. Any other unit,
+  even `kg`, has to be its nutrient's own. A reference is never converted, even from `µg` to `mcg`.
 - A number has no sign, exponent or thousands separator, and its decimal mark is a point. A table's
   numbers may not be fractions.
 - One mistake anywhere in a table file refuses the whole file, even if it's in another version. Only
@@ -27,13 +33,13 @@
 - A table file's lines end in LF or CR LF. Any other line break, such as a lone CR, is a mistake, even
   in a comment or between quotes.
 - An amount that's declared as 0 can still have a percentage above 0 on the exact basis.
-- Rows come out in the order that they went in. A food needn't list every nutrient of the version,
-  but may not list one twice.
+- Without portions, rows come out in the order that they went in. A food needn't list every nutrient
+  of the version, but may not list one twice, even with a different `per`.
 - A sheet's columns may be in any order and in any case. Rows of empty cells and the spaces around a
   cell's text are ignored. So are other columns, with or without a heading, except as rule 7 says. A
   heading that's given twice, in any case, refuses the sheet.
-- A food, the heading after `amount` or a cell under that heading is blank if it has only spaces of
-  any kind, such as no-break spaces.
+- A food, a portion, the heading after `amount` or a cell under that heading is blank if it has only
+  spaces of any kind, such as no-break spaces.
 - A wrong row is listed once. If it has the wrong number of cells, no food or text under that blank
   heading, its message gives each of those that applies, and nothing else.
 - In the text of `Refused`, a line break or other control character from a cell is shown as U+FFFD.
@@ -41,3 +47,14 @@
   cells as it has.
 - A space outside a cell's quotes, as in `bar, "vitamin C"`, isn't valid CSV, and refuses the sheet.
 - Output cells are written as they are, so a spreadsheet may take one that starts with = for a formula.
+- The spaces between a size's number and its measure are ordinary ones, and not tabs or no-break
+  spaces.
+- Every extra column of a portions file is ignored, even a blank one after `size`. A comma in a size's
+  number leaves it with no measure, so that row is wrong anyway.
+- A wrong row of a portions file still names its portion, unless it has the wrong number of cells. So
+  a later row isn't listed just for being measured in that portion, but is listed for repeating it.
+- A food may have both weights and volumes among its portions, but then every amount for it is wrong.
+- A wrong amount's message names the food's first portion that can't be declared, for either reason.
+  If the version lacks the nutrient or the unit, that's the food's first portion.
+- The command reads the tables, then the portions, then the amounts, and stops at the first of them
+  that's wrong or can't be read.
