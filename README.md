@@ -23,6 +23,10 @@ defaults to standard input. The CSV needs the columns `food`, `nutrient`, `amoun
 amount is a decimal of any length, such as `2.25`, or a fraction, such as `10/3`. Each row that
 isn't blank has to name its food, which is never taken from the row above, so unmerge merged cells.
 
+An amount in `g`, `mg`, `mcg` or `µg` is converted exactly to its nutrient's unit, if that's also one
+of these. Ranges and steps apply to the converted amount, and the label shows the table's unit. Any
+other unit, such as `IU`, `kJ` or `MG`, has to match exactly, as does the unit of a table's reference.
+
 A comma in an amount, as in `1,200` or `1,5`, splits it into two cells. So if the heading directly
 after `amount` is blank, a row with text in that column is wrong. Other extra columns are ignored.
 **If a named column follows `amount`, the sheet can't show this slip.** Under

@@ -16,7 +16,7 @@ fn refusal_text(rows: Str) -> Text {
 
 test "a refused sheet's text is its problems in order, one to a line" {
   expect refusal_text(",fat,1,g") == "line 2: the food is missing"
-  expect refusal_text("bar,fat,1,mg\nbar,fiber,1,g\n,fat,1,g\n")
+  expect refusal_text("bar,fat,1,IU\nbar,fiber,1,g\n,fat,1,g\n")
     == "line 2: fat: the amount has to be in g\nline 4: the food is missing"
 }
 

@@ -25,6 +25,14 @@ pub spec fn Ratio.is_below(self, other: Ratio) -> Bool { @top * other.bottom < o
 
 pub spec fn Ratio.equals(self, other: Ratio) -> Bool { @top * other.bottom == other.top * @bottom }
 
+pub spec fn Ratio.times(self, other: Ratio) -> Ratio {
+  Ratio { top: @top * other.top, bottom: @bottom * other.bottom }
+}
+
+pub spec fn Ratio.over(self, other: Ratio) -> Ratio {
+  Ratio { top: @top * other.bottom, bottom: @bottom * other.top }
+}
+
 // Reads digits with an optional decimal point, such as 12, 0.50 or .5.
 pub fn Numeral.read(text: Str) -> Numeral? {
   // Every numeral is read with no digit lost, and any other text is refused.
@@ -62,6 +70,12 @@ pub fn Fraction.zero() -> Fraction {
   Fraction { numerator: Nat.zero(), denominator: Nat.from_u64(1) }
 }
 
+pub fn Fraction.whole(number: u64) -> Fraction {
+  claim result.value() == Ratio { top: number, bottom: 1 }
+
+  Fraction { numerator: Nat.from_u64(number), denominator: Nat.from_u64(1) }
+}
+
 // Reads a numeral, or one numeral divided by another, such as 12.5/3.
 pub fn Fraction.read(text: Str) -> Fraction? {
   // Every amount is read as exactly what it says, and any other text is refused.
@@ -73,6 +87,15 @@ pub fn Fraction.read(text: Str) -> Fraction? {
   divisor = try Numeral.read(divisor_text)
   if divisor.digits.is_zero() { return none }
   dividend.fraction().divided_by(divisor.fraction())
+}
+
+pub fn Fraction.times(self, factor: Fraction) -> Fraction {
+  claim result.value() == @value().times(factor.value())
+
+  Fraction {
+    numerator: @numerator.mul(factor.numerator),
+    denominator: @denominator.mul(factor.denominator),
+  }
 }
 
 pub fn Fraction.divided_by(self, divisor: Fraction) -> Fraction {

@@ -40,7 +40,7 @@ test "the sample, by each version" with scenarios {
 
 test "one missing rule means no label at all" with scenarios {
   with_tool(() => {
-    expect run_command("tables 2020", input: "{sample_amounts}soup,salt,1,g\nsoup,fiber,1,mg\n")
+    expect run_command("tables 2020", input: "{sample_amounts}soup,salt,1,g\nsoup,fiber,1,IU\n")
       == refusal(1, [
         "standard input: line 7: salt: this version has no rules for the nutrient",
         "standard input: line 8: fiber: the amount has to be in g",
@@ -123,6 +123,36 @@ test "a nutrient or a unit in another case is refused" with scenarios {
         "standard input: line 4: Iron: the amount has to be in mg",
         "standard input: line 5: vitamin D: the amount has to be in IU",
       ])
+  })
+}
+
+const lab_tables = """
+  version "1"
+    nutrient "fat" in g
+      amount below 0.5 -> fixed 0
+      amount from 0.5 below 5 -> nearest 0.5 ties up trim
+      amount from 5 -> nearest 1 ties up
+      reference 78 g basis declared
+      percent any -> nearest 1 ties up
+    nutrient "sodium" in mg
+      amount below 5 -> fixed 0
+      amount from 5 through 140 -> nearest 5 ties up
+      amount above 140 -> nearest 10 ties up
+      reference 2300 mg basis exact
+      percent any -> nearest 1 ties up
+    nutrient "vitamin D" in mcg
+      amount below 50 -> nearest 0.1 ties up
+      reference none
+  """
+
+const lab_header = "food,nutrient,amount,unit,per\n"
+
+test "with no portions, units are converted and per is ignored" with scenarios {
+  with_tool(() => {
+    write_file("lab", lab_tables)
+    rows = "bar,fat,499.99,mg,100 g\nbar,sodium,0.1375,g,anything\nbar,vitamin D,0.00245,mg,\n"
+    expect run_command("lab 1", input: "{lab_header}{rows}")
+      == printed("bar,fat,0 g,0%\nbar,sodium,140 mg,6%\nbar,vitamin D,2.5 mcg,\n")
   })
 }
 

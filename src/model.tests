@@ -143,8 +143,8 @@ fn ModelNutrient.print(self, top: Int, bottom: Int, unit: Str = "g") -> Text? {
 const output_header = "food,nutrient,declared,percent\n"
 
 // `values` are the last two cells of the row, or none if it has to be refused.
-fn expect_fat(version: Version, grams: Str, values: Text?) {
-  sheet = "food,nutrient,amount,unit\nbar,fat,{grams},g\n"
+fn expect_fat(version: Version, amount: Str, values: Text?, unit: Str = "g") {
+  sheet = "food,nutrient,amount,unit\nbar,fat,{amount},{unit}\n"
   if values is some(cells) {
     expect sheets.declare(version, sheet) == "{output_header}bar,fat,{cells}\n"
   } else {
@@ -179,6 +179,23 @@ test "fractions match the model" (nutrient: ModelNutrient) {
   tables = table_file.read("version a\n{nutrient.text()}")
   for top in on_and_beside(21_000_000, nutrient.amounts.fortieths_to_try()) {
     expect_fat(tables.version("a"), "{grams_text(top)}/840.0", nutrient.print(top, 8_400_000))
+  }
+}
+
+table Weight | text: Str  | micrograms: Int {
+  gram       | "g"        | 1_000_000
+  milligram  | "mg"       | 1000
+  mcg        | "mcg"      | 1
+  micro_sign | "\u{b5}g"  | 1
+  greek_mu   | "\u{3bc}g" | 1
+}
+
+test "converted amounts match the model" (nutrient: ModelNutrient, listed: Weight, given: Weight) {
+  tables = table_file.read("version a\n{nutrient.text(unit: listed.text)}")
+  for millionths in on_and_beside(25_000, nutrient.amounts.fortieths_to_try()) {
+    amount = "{grams_text(millionths * listed.micrograms)}/{given.micrograms}"
+    values = nutrient.print(millionths, 10_000, listed.text)
+    expect_fat(tables.version("a"), amount, values, given.text)
   }
 }
 

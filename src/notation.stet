@@ -32,6 +32,20 @@ pub spec fn amount_value(text: [u8]) -> Ratio? {
   Ratio { top: dividend.top * divisor.bottom, bottom: dividend.bottom * divisor.top }
 }
 
+// How many micrograms a nutrient's unit is. It's none for a unit that's never converted.
+pub spec fn unit_weight(unit: [u8]) -> Ratio? {
+  if unit == "g".bytes { return Ratio { top: 1000 * 1000, bottom: 1 } }
+  if unit == "mg".bytes { return Ratio { top: 1000, bottom: 1 } }
+  is_microgram = unit == "mcg".bytes or unit == "\u{b5}g".bytes or unit == "\u{3bc}g".bytes
+  if is_microgram { Ratio { top: 1, bottom: 1 } } else { none }
+}
+
+// How many of the unit `to` make `number` of the unit `from`. It's none if they don't convert.
+pub spec fn converted_value(number: Ratio, from: [u8], to: [u8]) -> Ratio? {
+  if from == to { return number }
+  number.times(try unit_weight(from)).over(try unit_weight(to))
+}
+
 // Whether a numeral starts as 0.5 and 7 do, and not as .5 and 07 do.
 pub spec fn starts_plainly(text: [u8]) -> Bool {
   text.size > 0 and text[0] != '.' and (text[0] != '0' or text.size == 1 or text[1] == '.')

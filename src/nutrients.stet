@@ -1,7 +1,9 @@
 // One nutrient's rules in one version, and the values that they declare for an amount.
 import ./exact { Fraction, Numeral, Ratio }
 import ./figures { Figure }
+import ./notation { converted_value }
 import ./scales { Scale }
+import ./units
 
 // A nutrient with no `daily_value` has no percentage on the label.
 pub data Nutrient { unit: Text, amounts: Scale, daily_value: DailyValue? }
@@ -13,7 +15,7 @@ pub type Basis = exact | declared
 pub data DailyValue { reference: Numeral, basis: Basis, percents: Scale }
   where not reference.digits.is_zero()
 
-// An exact amount per serving.
+// An exact amount of a nutrient.
 pub data Amount { quantity: Fraction, unit: Text }
 
 pub data Declaration { amount: Figure, unit: Text, percent: Figure? }
@@ -68,7 +70,7 @@ pub spec fn DailyValue.exact_percent(self, exact: Ratio, declared: Figure) -> Ra
 
 // Whether these are the values that the rules give for the amount.
 pub spec fn Nutrient.gives(self, amount: Amount, values: Declaration) -> Bool {
-  exact = amount.quantity.value()
+  exact = converted_value(amount.quantity.value(), amount.unit, @unit) else return false
   is_percent_right = match (@daily_value, values.percent) {
     (some(daily), some(figure)) => daily.exact_percent(exact, values.amount) is some(percent)
       and daily.percents.gives(percent, figure)
@@ -81,10 +83,10 @@ pub spec fn Nutrient.gives(self, amount: Amount, values: Declaration) -> Bool {
 
 // Whether every rule that the amount needs is there.
 pub spec fn Nutrient.covers(self, amount: Amount) -> Bool {
-  if amount.unit != @unit { return false }
-  declared = @amounts.figure_for(amount.quantity) else return false
+  exact = units.convert(amount.quantity, amount.unit, @unit) else return false
+  declared = @amounts.figure_for(exact) else return false
   daily = @daily_value else return true
-  percent = daily.exact_percent(amount.quantity.value(), declared) else return false
+  percent = daily.exact_percent(exact.value(), declared) else return false
   daily.percents.covers(percent)
 }
 
@@ -92,12 +94,14 @@ pub fn Nutrient.declare(self, amount: Amount) -> Declaration {
   claim succeeds == @covers(amount)
   claim if succeeds { @gives(amount, result) }
 
-  // A label never shows an amount in a unit that it wasn't measured in.
-  claim if succeeds { result.unit == amount.unit }
+  // A label shows an amount in a unit that it wasn't measured in only if both are known weights.
+  claim if succeeds and result.unit != amount.unit {
+    notation.unit_weight(amount.unit) is not none and notation.unit_weight(result.unit) is not none
+  }
 
-  if amount.unit != @unit { fail MissingRule.for_unit(@unit) }
-  declared = @amounts.figure_for(amount.quantity) else fail MissingRule.for_amount
-  percent = @daily_value?.percent_figure(amount.quantity, declared)
+  exact = units.convert(amount.quantity, amount.unit, @unit) else fail MissingRule.for_unit(@unit)
+  declared = @amounts.figure_for(exact) else fail MissingRule.for_amount
+  percent = @daily_value?.percent_figure(exact, declared)
   Declaration { amount: declared, unit: @unit, percent }
 }
 

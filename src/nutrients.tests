@@ -14,8 +14,8 @@ fn fiber(basis: Basis, reference: Str = "30") -> Nutrient {
 
 fn grams(quantity: Str) -> Amount { Amount { quantity: fraction(quantity), unit: "g" } }
 
-fn printed(nutrient: Nutrient, quantity: Str) -> Text {
-  values = nutrient.declare(grams(quantity))
+fn printed(nutrient: Nutrient, quantity: Str, unit: Str = "g") -> Text {
+  values = nutrient.declare(Amount { quantity: fraction(quantity), unit })
   "{values.amount_text()}, {values.percent_text() else "no percentage"}"
 }
 
@@ -45,11 +45,22 @@ test "a nutrient with no daily value has no percentage" {
   expect printed(Nutrient { ..fiber(:exact), daily_value: none }, "2.5") == "3 g, no percentage"
 }
 
-test "a missing range or another unit is an error" {
+test "an amount is converted before its range is picked, and is shown in the table's unit" {
+  (unit, below, at) = each(
+    ("mg", "499.999", "500"),
+    ("mcg", "499999.9", "500000"),
+    ("\u{b5}g", "1499999/3", "500000"),
+    ("\u{3bc}g", "499999", "500000"),
+  )
+  expect printed(fiber(:exact), below, unit) == "a trace, 2%"
+  expect printed(fiber(:exact), at, unit) == "less than 1 g, 2%"
+  expect printed(fiber(:exact), "2500", "mg") == "3 g, 8%"
+}
+
+test "a missing range or a unit that doesn't convert is an error" {
   nutrient = fiber(each(Basis.all))
   expect nutrient.declare(grams("1000")) fails :for_amount
   expect nutrient.declare(grams("60")) fails :for_percent
-  expect nutrient.declare(Amount { ..grams("2"), unit: each("mg", "G", "g ", "") }) fails :for_unit(
-    "g"
-  )
+  unit = each("kg", "MG", "ug", "IU", "G", "g ", "")
+  expect nutrient.declare(Amount { ..grams("2"), unit }) fails :for_unit("g")
 }

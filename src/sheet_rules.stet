@@ -57,7 +57,7 @@ pub spec fn shows(cells: [List<u8>], row: Row, values: Declaration) -> Bool {
   [food, nutrient, declared, percent] = cells else return false
   food == row.food
     and nutrient == row.nutrient
-    and values.amount.is_printed_as(declared, " " + row.unit)
+    and values.amount.is_printed_as(declared, " " + values.unit)
     and if values.percent is some(figure) {
       figure.is_printed_as(percent, "%")
     } else {

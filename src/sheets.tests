@@ -35,7 +35,7 @@ test "blank headings aren't repeats of each other" {
 }
 
 test "every wrong row is reported" {
-  rows = ["a,fat,1,g", "a,salt,1,g", "a,fiber,1,mg", "a,fat,1,g", "b,fat,-1,g", "c,fat,,g"]
+  rows = ["a,fat,1,g", "a,salt,1,g", "a,fiber,1,IU", "a,fat,1,g", "b,fat,-1,g", "c,fat,,g"]
   expect problems("{header}{rows.join("\n")}") == [
     "line 3: salt: this version has no rules for the nutrient",
     "line 4: fiber: the amount has to be in g",
