@@ -6,6 +6,7 @@ pub module
 import ./src/exact
 import ./src/figures
 import ./src/nutrients
+import ./src/problems
 import ./src/sheet_layout
 import ./src/sheet_rules
 import ./src/sheets
@@ -31,8 +32,8 @@ pub type Zeros = figures.Zeros
 pub type TableError = table_file.TableError
 pub type UnknownVersion = tables.UnknownVersion
 pub type MissingRule = nutrients.MissingRule
-pub type Refused = sheets.Refused
-pub type Problem = sheets.Problem
+pub type Refused = problems.Refused
+pub type Problem = problems.Problem
 
 // The meaning of a number, for claims.
 pub type Ratio = exact.Ratio

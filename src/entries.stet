@@ -1,12 +1,14 @@
-// Reads the rows of a CSV sheet of amounts, one at a time.
+// Reads the rows of a CSV sheet about foods, one at a time.
 import csv
 import system
+import ./problems { Problem }
 import ./sheet_layout {
-  Columns, Row, headings_of, is_blank, is_each_new, is_text_at, is_well_formed, rows_of,
+  Row, bytes_of, headings_of, is_blank, is_each_new, is_text_at, is_well_formed, rows_in, rows_of,
   without_blanks,
 }
 
-pub data Entry { food: Text, nutrient: Text, amount: Text, unit: Text }
+// A row's cells in the columns that were asked for, in that order.
+pub data Entry { cells: List<Text> }
 
 // A row with a cell too many or too few has no entry, since any of its cells may be out of place.
 pub data Found { line: Int, entry: Entry?, slips: List<Slip> }
@@ -24,26 +26,18 @@ pub Slip is Shown {
   }
 }
 
-pub data MissingColumn { line: Int, name: Text }
-
-// The entries that haven't been read yet. `width` is the number of headings, and the other numbers
-// say which column has each cell.
-pub type Entries {
-  reader: csv.Reader,
-  width: Int,
-  food: Int,
-  nutrient: Int,
-  amount: Int,
-  unit: Int,
-  is_unnamed_after_amount: Bool,
-}
-  claim reads_any_row(@reader)
-
-pub spec fn Entry.row(self) -> Row {
-  Row { food: @food.bytes, nutrient: @nutrient.bytes, amount: @amount.bytes, unit: @unit.bytes }
+pub fn Found.slips_problem(self) -> Problem {
+  Problem { line: @line, message: @slips.map(slip => "{slip}").join("; ") }
 }
 
-pub spec fn Entries.remaining(self) -> List<Row> { @columns().rows_in(unread(@reader)) }
+// The entries that haven't been read yet. `width` is the number of headings, and `columns` says
+// which has each cell of an entry. `after_amount` is the column with a blank heading there, if any.
+pub type Entries { reader: csv.Reader, width: Int, columns: List<Int>, after_amount: Int? }
+  claim reads_any_row(@reader) and @columns.size > 0
+
+pub spec fn Entry.row(self) -> Row { Row { cells: bytes_of(@cells) } }
+
+pub spec fn Entries.remaining(self) -> List<Row> { rows_in(unread(@reader), @columns) }
 
 pub spec fn Entries.is_rest_well_formed(self) -> Bool {
   is_rest_csv(@reader) and every cells in unread(@reader) { @has_no_slip(cells) }
@@ -51,12 +45,8 @@ pub spec fn Entries.is_rest_well_formed(self) -> Bool {
 
 spec fn Entries.has_no_slip(self, cells: [List<u8>]) -> Bool {
   cells.size == @width
-    and is_text_at(cells, @food)
-    and not (@is_unnamed_after_amount and is_text_at(cells, @amount + 1))
-}
-
-spec fn Entries.columns(self) -> Columns {
-  Columns { food: @food, nutrient: @nutrient, amount: @amount, unit: @unit }
+    and is_text_at(cells, @columns[0])
+    and not (@after_amount is some(column) and is_text_at(cells, column))
 }
 
 spec fn unread(reader: csv.Reader) -> List<List<List<u8>>> {
@@ -75,10 +65,12 @@ spec fn is_rest_csv(reader: csv.Reader) -> Bool {
   not reader.has_failed() and csv.is_table(reader.remaining(), ',', system.no_limit)
 }
 
-// Reads the header, which is the first row that isn't blank.
-pub fn Entries.of(sheet: Str) -> Entries {
-  claim is_well_formed(sheet) == (succeeds and result.is_rest_well_formed())
-  claim if succeeds { result.remaining() == rows_of(sheet) }
+// Reads the header, which is the first row that isn't blank. `names` are the columns that it needs.
+pub fn Entries.of(sheet: Str, names: [Text]) -> Entries fails Problem {
+  require names.first() == "food"
+
+  claim is_well_formed(sheet, bytes_of(names)) == (succeeds and result.is_rest_well_formed())
+  claim if succeeds { result.remaining() == rows_of(sheet, bytes_of(names)) }
 
   var reader = csv.reader(sheet, ',')
   header = next_cells(edit reader) else []
@@ -86,16 +78,14 @@ pub fn Entries.of(sheet: Str) -> Entries {
   prove headings.size == headings_of(sheet).size
   prove every at, heading in headings { heading == headings_of(sheet)[at] }
   line = reader.line
-  if has_repeat(headings) { fail csv.ParseError { line, kind: :duplicate_column } }
-  food = column(headings, "food", line)
-  nutrient = column(headings, "nutrient", line)
-  amount = column(headings, "amount", line)
-  unit = column(headings, "unit", line)
-  is_unnamed_after_amount = headings.get(amount + 1) is some(heading) and heading.is_blank()
-  Entries { reader, width: headings.size, food, nutrient, amount, unit, is_unnamed_after_amount }
+  if has_repeat(headings) { fail csv_problem(line, :duplicate_column) }
+  columns = names.map(name => column(headings, name, line))
+  after_amount = if names.has("amount") { blank_after_amount(headings) } else { none }
+  Entries { reader, width: headings.size, columns, after_amount }
 }
 
-pub fn Entries.next(edit self) -> Found? {
+// Fails if the rest of the sheet can't be read.
+pub fn Entries.next(edit self) -> Found? fails Problem {
   claim (old self).is_rest_well_formed()
     == (succeeds
       and (result is not some(found) or found.slips.is_empty())
@@ -112,21 +102,14 @@ pub fn Entries.next(edit self) -> Found? {
   cells = try next_cells(edit @reader)
   (line, slips) = (@reader.line, @slips_in(cells))
   if cells.size != @width { return Found { line, entry: none, slips } }
-  entry = Entry {
-    food: cells[@food],
-    nutrient: cells[@nutrient],
-    amount: cells[@amount],
-    unit: cells[@unit],
-  }
-
-  Found { line, entry, slips }
+  Found { line, entry: Entry { cells: @columns.map(column => cells[column]) }, slips }
 }
 
 fn Entries.slips_in(self, cells: [Text]) -> List<Slip> {
   var slips = List<Slip>()
   if cells.size != @width { slips.push(:wrong_cell_count) }
-  if cells.get(@food) is some(food) and food.is_blank() { slips.push(:no_food) }
-  if @is_unnamed_after_amount and cells.get(@amount + 1) is some(cell) and not cell.is_blank() {
+  if cells.get(@columns[0]) is some(food) and food.is_blank() { slips.push(:no_food) }
+  if @after_amount is some(column) and cells.get(column) is some(cell) and not cell.is_blank() {
     slips.push(:split_amount)
   }
 
@@ -182,7 +165,11 @@ fn next_row(edit reader: csv.Reader) -> Bool {
     }
   }
 
-  reader.next()
+  reader.next() catch e { fail csv_problem(e.line, e.kind) }
+}
+
+fn csv_problem(line: Int, kind: csv.ErrorKind) -> Problem {
+  Problem { line, message: "{kind.message()}" }
 }
 
 // Any number of headings may be empty.
@@ -203,5 +190,10 @@ fn has_repeat(headings: [Text]) -> Bool {
 }
 
 fn column(headings: [Text], name: Str, line: Int) -> Int {
-  headings.find(name) else fail MissingColumn { line, name }
+  headings.find(name) else fail Problem { line, message: "there's no {name} column" }
+}
+
+fn blank_after_amount(headings: [Text]) -> Int? {
+  next = (try headings.find("amount")) + 1
+  if (try headings.get(next)).is_blank() { next } else { none }
 }

@@ -1,5 +1,6 @@
 // Compares the library, from table text to printed sheet, with a slow model that shares no code
 // with it. The model's tables count in hundredths, and it rounds by walking through the multiples.
+import ./problems { Refused }
 import ./sheets
 import ./table_file
 import ./tables { Version }
@@ -148,7 +149,7 @@ fn expect_fat(version: Version, amount: Str, values: Text?, unit: Str = "g") {
   if values is some(cells) {
     expect sheets.declare(version, sheet) == "{output_header}bar,fat,{cells}\n"
   } else {
-    expect sheets.declare(version, sheet) fails sheets.Refused { .. }
+    expect sheets.declare(version, sheet) fails Refused { .. }
   }
 }
 

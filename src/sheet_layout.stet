@@ -1,12 +1,23 @@
-// What the text of a sheet of amounts says, for claims. None of this is built. It rests on the csv
-// package's own definition of the cells of a text.
+// What the text of a sheet says, for claims. None of this is built. It rests on the csv package's
+// own definition of the cells of a text.
 import csv
 import system
 
-pub spec data Row { food: List<u8>, nutrient: List<u8>, amount: List<u8>, unit: List<u8> }
+// A row's cells in the columns that its kind of sheet needs. The first is always the food, and the
+// second names one of that food's nutrients or portions.
+pub spec data Row { cells: List<List<u8>> }
 
-// Which column has each cell of a Row.
-pub spec data Columns { food: Int, nutrient: Int, amount: Int, unit: Int }
+pub spec fn Row.cell(self, at: Int) -> List<u8> { @cells.get(at) else [] }
+
+pub spec fn Row.food(self) -> List<u8> { @cell(0) }
+
+pub spec fn Row.name(self) -> List<u8> { @cell(1) }
+
+pub spec fn lists(rows: [Row], food: [u8], name: [u8]) -> Bool {
+  any row in rows { row.food() == food and row.name() == name }
+}
+
+pub spec fn bytes_of(cells: [Text]) -> List<List<u8>> { cells.map(cell => cell.bytes) }
 
 pub spec fn table_of(sheet: [u8]) -> List<List<List<u8>>> {
   csv.table_of(csv.without_bom(sheet, true), ',')
@@ -22,25 +33,22 @@ pub spec fn headings_of(sheet: [u8]) -> List<List<u8>> {
   header.map(cell => cell.trim().lower_ascii())
 }
 
-spec fn columns_of(sheet: [u8]) -> Columns? {
+// Which column has each of these headings. A heading that's missing is beyond the last.
+pub spec fn columns_of(sheet: [u8], names: [List<u8>]) -> List<Int> {
   headings = headings_of(sheet)
-  food = try headings.find("food".bytes)
-  nutrient = try headings.find("nutrient".bytes)
-  amount = try headings.find("amount".bytes)
-  unit = try headings.find("unit".bytes)
-  Columns { food, nutrient, amount, unit }
+  names.map(name => headings.find(name) else headings.size)
 }
 
-// Whether it's CSV with a cell under each heading, the four columns, no heading twice, no split
+// Whether it's CSV with a cell under each heading, the named columns, no heading twice, no split
 // amount and a food in each row.
-pub spec fn is_well_formed(sheet: [u8]) -> Bool {
+pub spec fn is_well_formed(sheet: [u8], names: [List<u8>]) -> Bool {
   headings = headings_of(sheet)
   csv.is_table(csv.without_bom(sheet, true), ',', system.no_limit)
-    and columns_of(sheet) is not none
+    and every name in names { headings.has(name) }
     and is_each_new(headings)
     and every cells in without_blanks(table_of(sheet)) { cells.size == headings.size }
-    and not has_split_amount(sheet)
-    and every row in rows_of(sheet) { not is_spaces(row.food) }
+    and not (names.has("amount".bytes) and has_split_amount(sheet))
+    and every row in rows_of(sheet, names) { not is_spaces(row.food()) }
 }
 
 pub spec fn is_each_new(headings: [List<u8>]) -> Bool {
@@ -50,22 +58,17 @@ pub spec fn is_each_new(headings: [List<u8>]) -> Bool {
 }
 
 // Every row below the header that isn't blank, in order.
-pub spec fn rows_of(sheet: [u8]) -> List<Row> {
-  columns = columns_of(sheet) else return []
-  columns.rows_in(without_blanks(table_of(sheet))[1..])
+pub spec fn rows_of(sheet: [u8], names: [List<u8>]) -> List<Row> {
+  table = without_blanks(table_of(sheet))
+  if table.size == 0 { [] } else { rows_in(table[1..], columns_of(sheet, names)) }
 }
 
-pub spec fn Columns.rows_in(self, table: [List<List<u8>>]) -> List<Row> {
-  table.map(cells => @row_in(cells))
+pub spec fn rows_in(table: [List<List<u8>>], columns: [Int]) -> List<Row> {
+  table.map(cells => row_in(cells, columns))
 }
 
-pub spec fn Columns.row_in(self, cells: [List<u8>]) -> Row {
-  Row {
-    food: cell_at(cells, @food),
-    nutrient: cell_at(cells, @nutrient),
-    amount: cell_at(cells, @amount),
-    unit: cell_at(cells, @unit),
-  }
+pub spec fn row_in(cells: [List<u8>], columns: [Int]) -> Row {
+  Row { cells: columns.map(column => cell_at(cells, column)) }
 }
 
 pub spec fn is_blank(cells: [List<u8>]) -> Bool {

@@ -1,27 +1,31 @@
 // What a version makes of a whole sheet, for claims. None of this is built.
 import ./notation { amount_value }
 import ./nutrients { Amount, Declaration }
-import ./sheet_layout { Row, is_well_formed, rows_of, table_of }
+import ./sheet_layout { Row, is_well_formed, lists, rows_of, table_of }
 import ./tables { Version }
+
+pub spec fn amount_headings() -> List<List<u8>> {
+  ["food".bytes, "nutrient".bytes, "amount".bytes, "unit".bytes]
+}
+
+pub spec fn amount_in(row: Row) -> List<u8> { row.cell(2) }
+
+pub spec fn unit_in(row: Row) -> List<u8> { row.cell(3) }
 
 // Whether every row is right, so that the sheet has to be declared.
 pub spec fn is_declarable(version: Version, sheet: [u8]) -> Bool {
-  is_well_formed(sheet) and are_right(version, rows_of(sheet))
+  is_well_formed(sheet, amount_headings()) and are_right(version, rows_of(sheet, amount_headings()))
 }
 
 // Whether `output` is a header and then the values for each row of `sheet`, in order, and no more.
 pub spec fn is_declared(version: Version, sheet: [u8], output: [u8]) -> Bool {
-  has_values_for(version, rows_of(sheet), table_of(output))
+  has_values_for(version, rows_of(sheet, amount_headings()), table_of(output))
 }
 
 pub spec fn are_right(version: Version, rows: [Row]) -> Bool {
   every at, row in rows {
-    has_rules_for(version, row) and not lists(rows[..at], row.food, row.nutrient)
+    has_rules_for(version, row) and not lists(rows[..at], row.food(), row.name())
   }
-}
-
-pub spec fn lists(rows: [Row], food: [u8], nutrient: [u8]) -> Bool {
-  any row in rows { row.food == food and row.nutrient == nutrient }
 }
 
 pub spec fn has_values_for(version: Version, rows: [Row], output: [List<List<u8>>]) -> Bool {
@@ -33,8 +37,7 @@ pub spec fn has_values_for(version: Version, rows: [Row], output: [List<List<u8>
 pub spec fn has_rules_for(version: Version, row: Row) -> Bool {
   opaque
   any name, rules in version.nutrients {
-    name == row.nutrient
-      and any amount: Amount { is_amount_in(row, amount) and rules.covers(amount) }
+    name == row.name() and any amount: Amount { is_amount_in(row, amount) and rules.covers(amount) }
   }
 }
 
@@ -42,7 +45,7 @@ pub spec fn has_rules_for(version: Version, row: Row) -> Bool {
 pub spec fn is_output_for(version: Version, row: Row, cells: [List<u8>]) -> Bool {
   opaque
   any name, rules in version.nutrients {
-    name == row.nutrient and any amount: Amount {
+    name == row.name() and any amount: Amount {
       is_amount_in(row, amount)
         and any values: Declaration { rules.gives(amount, values) and shows(cells, row, values) }
     }
@@ -50,13 +53,13 @@ pub spec fn is_output_for(version: Version, row: Row, cells: [List<u8>]) -> Bool
 }
 
 pub spec fn is_amount_in(row: Row, amount: Amount) -> Bool {
-  amount_value(row.amount) == amount.quantity.value() and amount.unit == row.unit
+  amount_value(amount_in(row)) == amount.quantity.value() and amount.unit == unit_in(row)
 }
 
 pub spec fn shows(cells: [List<u8>], row: Row, values: Declaration) -> Bool {
   [food, nutrient, declared, percent] = cells else return false
-  food == row.food
-    and nutrient == row.nutrient
+  food == row.food()
+    and nutrient == row.name()
     and values.amount.is_printed_as(declared, " " + values.unit)
     and if values.percent is some(figure) {
       figure.is_printed_as(percent, "%")

@@ -1,13 +1,11 @@
 // Writes CSV, and keeps a record of its rows for claims.
 import csv
-import ./sheet_layout { table_of }
+import ./sheet_layout { bytes_of, table_of }
 
 pub type SheetWriter { writer: csv.Writer, written: ProofOnly<List<List<Text>>> = proof_only([]) }
   claim @writer.separator_byte() == ',' and not @writer.escapes_formulas()
   claim csv.has_valid_row_sizes(@written)
   claim csv.is_written_table(@writer.pending_text(), @written, ',', false)
-
-pub spec fn bytes_of(cells: [Text]) -> List<List<u8>> { cells.map(cell => cell.bytes) }
 
 pub spec fn SheetWriter.rows(self) -> List<List<List<u8>>> {
   @written.map(cells => bytes_of(cells))

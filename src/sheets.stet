@@ -1,30 +1,12 @@
 // Turns a CSV sheet of exact amounts into a sheet of the values to print.
-import csv
-import printf
-import ./entries { Entries, Entry, MissingColumn }
+import ./entries { Entries, Entry }
 import ./exact { Fraction }
 import ./nutrients { Amount }
-import ./sheet_layout { Row, is_well_formed, rows_of }
-import ./sheet_rules { are_right, has_rules_for, has_values_for, is_output_for, lists }
-import ./sheet_writer { SheetWriter, bytes_of }
+import ./problems { Problem, Refused }
+import ./sheet_layout { Row, bytes_of, is_well_formed, lists, rows_of }
+import ./sheet_rules { amount_headings, are_right, has_rules_for, has_values_for, is_output_for }
+import ./sheet_writer { SheetWriter }
 import ./tables { Version }
-
-pub data Problem { line: Int, message: Text }
-
-pub Problem is Shown {
-  fn text(self) -> Text { "line {@line}: {@message}" }
-}
-
-// Every row that's wrong, in order. A wrong header, a stray quote or a lone CR is the last one,
-// since the rows after it can't be read.
-pub data Refused { problems: List<Problem> }
-
-pub Refused is Shown {
-  // A message may quote a cell that has a line break in it.
-  fn text(self) -> Text {
-    @problems.map(problem => printf.replace_control_chars("{problem}")).join("\n")
-  }
-}
 
 // Returns a row for every row of `sheet`, or fails with Refused and returns none of them.
 pub fn declare(version: Version, sheet: Str) -> Text {
@@ -36,46 +18,42 @@ pub fn declare(version: Version, sheet: Str) -> Text {
   output.add(["food", "nutrient", "declared", "percent"])
 
   {
-    var unread = Entries.of(sheet)
+    var unread = Entries.of(sheet, ["food", "nutrient", "amount", "unit"])
     spec var done: List<Row> = []
     spec var has_no_slips = true
     while unread.next() is some(found) {
-      invariant (has_no_slips and unread.is_rest_well_formed()) == is_well_formed(sheet)
+      invariant (has_no_slips and unread.is_rest_well_formed())
+        == is_well_formed(sheet, amount_headings())
 
       // No row is skipped or read twice.
-      invariant if has_no_slips { done + unread.remaining() == rows_of(sheet) }
+      invariant if has_no_slips {
+        done + unread.remaining() == rows_of(sheet, amount_headings())
+      }
+
       invariant every key: (Text, Text) { seen.has(key) == lists(done, key.0, key.1) }
       invariant problems.is_empty() == (has_no_slips and are_right(version, done))
       invariant if problems.is_empty() { has_values_for(version, done, output.rows()) }
 
       if not found.slips.is_empty() {
         spec has_no_slips = false
-        problems.push(Problem {
-          line: found.line,
-          message: found.slips.map(slip => "{slip}").join("; "),
-        })
+        problems.push(found.slips_problem())
       }
 
       // A row with a slip is listed just once, but a later row can still repeat it.
       entry = found.entry else continue
       spec done += [entry.row()]
-      is_new = seen.add((entry.food, entry.nutrient))
+      (food, nutrient) = (entry.cells[0], entry.cells[1])
+      is_new = seen.add((food, nutrient))
       if not found.slips.is_empty() { continue }
       {
         if not is_new { fail BadEntry.repeated }
         output.add(declared_row(version, entry))
       } catch e {
-        problems.push(Problem { line: found.line, message: "{entry.nutrient}: {e}" })
+        problems.push(Problem { line: found.line, message: "{nutrient}: {e}" })
       }
     }
-  } catch e {
-    problems.push(match e {
-      MissingColumn(column) => Problem {
-        line: column.line,
-        message: "there's no {column.name} column",
-      }
-      csv.ParseError(error) => Problem { line: error.line, message: "{error.kind.message()}" }
-    })
+  } catch problem {
+    problems.push(problem)
   }
 
   prove problems.is_empty() == sheet_rules.is_declarable(version, sheet)
@@ -100,9 +78,10 @@ fn declared_row(version: Version, entry: Entry) -> List<Text> {
     result.size == 4 and is_output_for(version, entry.row(), bytes_of(result))
   }
 
-  quantity = Fraction.read(entry.amount) else fail BadEntry.not_a_number(entry.amount)
-  amount = Amount { quantity, unit: entry.unit }
+  [food, nutrient, number, unit] = entry.cells else panic("an entry has a cell for each column")
+  quantity = Fraction.read(number) else fail BadEntry.not_a_number(number)
+  amount = Amount { quantity, unit }
   proof sheet_rules.has_one_amount(entry.row(), amount)
-  values = version.declare(entry.nutrient, amount)
-  [entry.food, entry.nutrient, values.amount_text(), values.percent_text() else ""]
+  values = version.declare(nutrient, amount)
+  [food, nutrient, values.amount_text(), values.percent_text() else ""]
 }

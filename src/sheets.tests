@@ -1,3 +1,4 @@
+import csv
 import ./table_file
 
 const sample: Str = embed "../examples/tables.txt"
