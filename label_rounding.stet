@@ -10,6 +10,7 @@ import ./src/problems
 import ./src/sheet_layout
 import ./src/sheet_rules
 import ./src/sheets
+import ./src/sizes
 import ./src/table_file
 import ./src/tables
 
@@ -20,6 +21,8 @@ pub type Version = tables.Version
 // What goes in.
 pub type Amount = nutrients.Amount
 pub type Fraction = exact.Fraction
+pub type FoodSize = sizes.FoodSize
+pub type Dimension = sizes.Dimension
 
 // What comes out.
 pub type Declaration = nutrients.Declaration
@@ -32,11 +35,13 @@ pub type Zeros = figures.Zeros
 pub type TableError = table_file.TableError
 pub type UnknownVersion = tables.UnknownVersion
 pub type MissingRule = nutrients.MissingRule
+pub type MixedSizes = nutrients.MixedSizes
 pub type Refused = problems.Refused
 pub type Problem = problems.Problem
 
-// The meaning of a number, for claims.
+// The meaning of a number or a size, for claims.
 pub type Ratio = exact.Ratio
+pub type Extent = sizes.Extent
 
 // Reads the text of a table file.
 pub fn read_tables(text: Str) -> Tables fails TableError { table_file.read(text) }

@@ -3,10 +3,13 @@ import ./exact { Fraction, Numeral }
 import ./ranges { Boundary, Range }
 import ./rounding { Rounding }
 import ./scales { Row, Rule, Scale }
+import ./sizes { FoodSize }
 
 pub fn numeral(text: Str) -> Numeral { Numeral.read(text) else panic("not a numeral") }
 
 pub fn fraction(text: Str) -> Fraction { Fraction.read(text) else panic("not a fraction") }
+
+pub fn food_size(text: Str) -> FoodSize { FoodSize.read(text) else panic("not a size") }
 
 pub fn nearest(step: Str) -> Rule {
   :round(Rounding { step: numeral(step), direction: :nearest(:up) }, :kept)

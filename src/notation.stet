@@ -1,7 +1,8 @@
-// What the text of a number means, for claims. None of this is built, and the code that reads and
-// writes numbers shares nothing with it.
+// What the text of a number, a unit or a size means, for claims. None of this is built, and the
+// code that reads and writes them shares nothing with it.
 import big
 import ./exact { Ratio }
+import ./sizes { Extent }
 
 pub spec fn are_digits(text: [u8]) -> Bool {
   every byte in text { '0' <= byte <= '9' }
@@ -44,6 +45,30 @@ pub spec fn unit_weight(unit: [u8]) -> Ratio? {
 pub spec fn converted_value(number: Ratio, from: [u8], to: [u8]) -> Ratio? {
   if from == to { return number }
   number.times(try unit_weight(from)).over(try unit_weight(to))
+}
+
+pub spec data SizeParts { count: Ratio, measure: List<u8> }
+
+// A number above 0, one or more spaces and a measure. It's none for any other text.
+pub spec fn size_parts(text: [u8]) -> SizeParts? {
+  (number, rest) = text.cut(' ')
+  count = try amount_value(number)
+  if count.top == 0 { return none }
+  SizeParts { count, measure: (try rest).trim_start_chars(" ") }
+}
+
+// How many grams or milliliters a size's unit is. It's none for any other measure.
+pub spec fn unit_extent(unit: [u8]) -> Extent? {
+  is_large = unit == "kg".bytes or unit == "l".bytes or unit == "L".bytes
+  quantity = Ratio { top: if is_large { 1000 } else { 1 }, bottom: 1 }
+  if unit == "g".bytes or unit == "kg".bytes { return Extent { quantity, dimension: :weight } }
+  is_volume = is_large or unit == "ml".bytes or unit == "mL".bytes
+  if is_volume { Extent { quantity, dimension: :volume } } else { none }
+}
+
+pub spec fn size_in_units(text: [u8]) -> Extent? {
+  parts = try size_parts(text)
+  unit_extent(parts.measure)?.times(parts.count)
 }
 
 // Whether a numeral starts as 0.5 and 7 do, and not as .5 and 07 do.

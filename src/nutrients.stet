@@ -3,6 +3,7 @@ import ./exact { Fraction, Numeral, Ratio }
 import ./figures { Figure }
 import ./notation { converted_value }
 import ./scales { Scale }
+import ./sizes { Dimension, FoodSize }
 import ./units
 
 // A nutrient with no `daily_value` has no percentage on the label.
@@ -38,6 +39,31 @@ pub MissingRule is Shown {
       :for_percent => "no range covers the percentage"
     }
   }
+}
+
+// One size is a weight and the other is a volume, and nothing says how dense the food is.
+pub data MixedSizes { per: Dimension, portion: Dimension }
+
+pub MixedSizes is Shown {
+  fn text(self) -> Text {
+    "the amount is per {@per.name}, but the portion is a {@portion.name}"
+  }
+}
+
+// If `per` of a food has this amount, returns the exact amount that `portion` of it has.
+pub fn Amount.in_portion(self, per: FoodSize, portion: FoodSize) -> Amount fails MixedSizes {
+  // A weight is never taken for a volume, or the reverse.
+  claim succeeds == (per.dimension == portion.dimension)
+  claim if succeeds {
+    scaled = @quantity.value().times(portion.quantity.value()).over(per.quantity.value())
+    result.quantity.value() == scaled and result.unit == @unit
+  }
+
+  if per.dimension != portion.dimension {
+    fail MixedSizes { per: per.dimension, portion: portion.dimension }
+  }
+
+  Amount { quantity: @quantity.times(portion.quantity).divided_by(per.quantity), unit: @unit }
 }
 
 pub fn Declaration.amount_text(self) -> Text {

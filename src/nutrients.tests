@@ -1,5 +1,5 @@
 import ./figures { Wording }
-import ./helpers { fraction, nearest, numeral, row, scale_of }
+import ./helpers { food_size, fraction, nearest, numeral, row, scale_of }
 
 fn fiber(basis: Basis, reference: Str = "30") -> Nutrient {
   amounts = scale_of([
@@ -63,4 +63,16 @@ test "a missing range or a unit that doesn't convert is an error" {
   expect nutrient.declare(grams("60")) fails :for_percent
   unit = each("kg", "MG", "ug", "IU", "G", "g ", "")
   expect nutrient.declare(Amount { ..grams("2"), unit }) fails :for_unit("g")
+}
+
+test "an amount is scaled to a portion with no digit lost" {
+  (per, portion) = each(("300 g", "0.1 kg"), ("1 l", "1000/3 mL"))
+  scaled = grams("2.5").in_portion(food_size(per), food_size(portion))
+  expect scaled.quantity.compare(fraction("5/6")) == 0 and scaled.unit == "g"
+}
+
+test "a weight is never taken for a volume, or the reverse" {
+  (weight, volume) = (food_size("100 g"), food_size("100 ml"))
+  expect grams("0").in_portion(weight, volume) fails MixedSizes { per: :weight, portion: :volume }
+  expect grams("1").in_portion(volume, weight) fails MixedSizes { per: :volume, portion: :weight }
 }

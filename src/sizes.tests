@@ -1,0 +1,21 @@
+import ./helpers { fraction, food_size }
+
+fn is_size(text: Str, quantity: Str, dimension: Dimension) -> Bool {
+  size = food_size(text)
+  size.quantity.compare(fraction(quantity)) == 0 and size.dimension == dimension
+}
+
+test "a size is read exactly, in grams or milliliters" {
+  expect is_size(each("40 g", "40   g", "0.04 kg", ".04 kg", "1/25 kg", "4/0.1 g"), "40", :weight)
+  expect is_size(each("1000/3 ml", "1000/3 mL", "1/3 l", "1/3 L"), "1000/3", :volume)
+}
+
+test "a size needs a number above 0" {
+  expect FoodSize.read("{each("", "0", "0.00", "0/3", "1/0", "-1", "1,5", "1e3", "1 1/2")} g")
+    is none
+}
+
+test "a size needs a space, and then a unit in its own case" {
+  text = each("", "g", "40", "40 ", "40g", "40\tg", "40\u{a0}g", "40 G", "40 ML", "40 mg", "40 g g")
+  expect FoodSize.read(text) is none
+}
