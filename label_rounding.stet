@@ -6,6 +6,9 @@ pub module
 import ./src/exact
 import ./src/figures
 import ./src/nutrients
+import ./src/portion_file
+import ./src/portion_rules
+import ./src/portions
 import ./src/problems
 import ./src/sheet_layout
 import ./src/sheet_rules
@@ -23,6 +26,8 @@ pub type Amount = nutrients.Amount
 pub type Fraction = exact.Fraction
 pub type FoodSize = sizes.FoodSize
 pub type Dimension = sizes.Dimension
+pub type Portions = portions.Portions
+pub type Portion = portions.Portion
 
 // What comes out.
 pub type Declaration = nutrients.Declaration
@@ -45,6 +50,14 @@ pub type Extent = sizes.Extent
 
 // Reads the text of a table file.
 pub fn read_tables(text: Str) -> Tables fails TableError { table_file.read(text) }
+
+// Reads CSV with the columns food, portion and size, or fails with every row that's wrong.
+pub fn read_portions(file: Str) -> Portions fails Refused {
+  claim succeeds == portion_rules.is_valid(file)
+  claim if succeeds { portion_rules.is_read_as(file, result.list) }
+
+  portion_file.read(file)
+}
 
 // Takes CSV with the columns food, nutrient, amount and unit. Returns CSV with the columns food,
 // nutrient, declared and percent, or fails with every row that's wrong.

@@ -1,0 +1,71 @@
+// Reads a CSV file of portions.
+import ./entries { Entries, Entry }
+import ./portion_rules { are_portions_of, are_right, is_right_after, portion_headings }
+import ./portions { Portion, Portions }
+import ./problems { Problem, Refused }
+import ./sheet_layout { Row, is_well_formed, lists, rows_of }
+import ./sizes { WrittenSize, size_of_unit }
+
+// Returns a portion for every row of `file`, or fails with Refused.
+pub fn read(file: Str) -> Portions {
+  claim succeeds == portion_rules.is_valid(file)
+  claim if succeeds { portion_rules.is_read_as(file, result.list) }
+
+  var portions = Portions.new()
+  var problems = List<Problem>(), seen = Set<(Text, Text)>()
+
+  {
+    var unread = Entries.of(file, ["food", "portion", "size"])
+    spec var done: List<Row> = []
+    spec var has_no_slips = true
+    while unread.next() is some(found) {
+      invariant (has_no_slips and unread.is_rest_well_formed())
+        == is_well_formed(file, portion_headings())
+      invariant if has_no_slips {
+        done + unread.remaining() == rows_of(file, portion_headings())
+      }
+
+      invariant every key: (Text, Text) { seen.has(key) == lists(done, key.0, key.1) }
+      invariant problems.is_empty() == (has_no_slips and are_right(done))
+      invariant if problems.is_empty() { are_portions_of(done, portions.list) }
+
+      if not found.slips.is_empty() {
+        spec has_no_slips = false
+        problems.push(found.slips_problem())
+      }
+
+      entry = found.entry else continue
+      [food, name, size_text] = entry.cells else panic("an entry has a cell for each column")
+      if found.slips.is_empty() and mistake_in(food, name, size_text, seen) is some(message) {
+        problems.push(Problem { line: found.line, message })
+      }
+
+      // A wrong row still names its portion, so that the rows measured in it aren't listed too.
+      seen.add((food, name))
+      spec done += [entry.row()]
+      if problems.is_empty() {
+        size = portions.read_size(food, size_text) else panic("every row so far is right")
+        portions.add(Portion { food, name, size })
+      }
+    }
+  } catch problem {
+    problems.push(problem)
+  }
+
+  if not problems.is_empty() { fail Refused { problems } }
+  portions
+}
+
+// `earlier` has the food and the portion of each row above this one.
+fn mistake_in(food: Str, name: Str, size: Str, earlier: Set<(Text, Text)>) -> Text? {
+  if name.is_blank() { return "the portion is missing" }
+  if size_of_unit(name) is not none { return "{name}: a portion can't have the name of a unit" }
+  if earlier.has((food, name)) { return "{name}: this food already has this portion" }
+  written = WrittenSize.read(size)
+    else return "{name}: expected a size above 0, such as 40 g or 6 serving, but found \"{size}\""
+  if size_of_unit(written.measure) is none and not earlier.has((food, written.measure)) {
+    return "{name}: \"{written.measure}\" isn't g, kg, ml, mL, l, L or an earlier portion of this food"
+  }
+
+  none
+}

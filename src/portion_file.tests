@@ -1,0 +1,83 @@
+import csv
+import ./helpers { food_size }
+import ./sizes { FoodSize }
+
+const header = "food,portion,size\n"
+
+fn problems(file: Str) -> List<Text> {
+  _ = read(file) catch refused { return refused.problems.map(problem => "{problem}") }
+  []
+}
+
+fn is_size(size: FoodSize?, expected: Str) -> Bool {
+  wanted = food_size(expected)
+  size?.dimension == wanted.dimension and size?.quantity.compare(wanted.quantity) == 0
+}
+
+fn unknown(measure: Str) -> Text {
+  "\"{measure}\" isn't g, kg, ml, mL, l, L or an earlier portion of this food"
+}
+
+test "portions keep their order, and are measured in their own food's earlier ones" {
+  rows = "pie,whole pie,0.9 kg\nsoup,whole pie,2 l\npie,slice,1/7  whole pie\npie,mg,3.5 slice\n"
+  portions = read("{header}{rows}")
+  expect portions.list.map(portion => "{portion.food}: {portion.name}")
+    == ["pie: whole pie", "soup: whole pie", "pie: slice", "pie: mg"]
+  for at, size in ["900 g", "2000 ml", "900/7 g", "450 g"] {
+    expect is_size(portions.list[at].size, size)
+  }
+
+  expect is_size(portions.read_size("soup", "0.25 whole pie"), "500 ml")
+  expect is_size(portions.read_size("cake", "100 g"), "100 g")
+  expect portions.read_size("soup", each("1 slice", "1 Whole pie", "1 whole  pie")) is none
+}
+
+test "the file is laid out as a sheet of amounts is" {
+  portions = read("\u{feff},\r\n Size,,Amount,,PORTION,Food\r\n\r\n 40 g ,a,b,c, serving ,bar\r\n")
+  expect portions.list.size == 1 and is_size(portions.read_size("bar", "1 serving"), "40 g")
+  expect read(header).list.is_empty()
+  expect problems("\nfood,portion\n") == ["line 2: there's no size column"]
+  expect problems("food,portion,size,Size\n")
+    == ["line 1: {csv.ErrorKind.duplicate_column.message()}"]
+}
+
+test "every wrong row is listed once, in order" {
+  rows = [
+    "bar,serving,40 g",
+    ",serving,40 g",
+    "bar,\u{a0},40 g",
+    "bar,serving,x",
+    "bar,L,1 l",
+    "bar,crumb,0 g",
+    "bar,bite,1,5 g",
+    "bar,box,6 Serving",
+    "bar,a\"b,1 g",
+    "bar,,",
+  ]
+  expect problems("{header}{rows.join("\n")}") == [
+    "line 3: the food is missing",
+    "line 4: the portion is missing",
+    "line 5: serving: this food already has this portion",
+    "line 6: L: a portion can't have the name of a unit",
+    `line 7: crumb: expected a size above 0, such as 40 g or 6 serving, but found "0 g"`,
+    "line 8: {csv.ErrorKind.wrong_cell_count.message()}",
+    "line 9: box: {unknown("Serving")}",
+    "line 10: {csv.ErrorKind.bare_quote.message()}",
+  ]
+}
+
+test "a portion isn't measured in itself, in a later one or in another food's" {
+  rows = each("bar,box,6 box", "bar,box,6 bite\nbar,bite,4 g", "bar,box,6 slice")
+  found = problems("{header}pie,slice,90 g\n{rows}")
+  expect found.size == 1 and found[0].starts_with("line 3: box: ")
+}
+
+test "a wrong row still names its portion" {
+  expect problems("{header}bar,serving,40 oz\nbar,box,6 serving\nbar,case,2 box\nbar,serving,40 g")
+    == ["line 2: serving: {unknown("oz")}", "line 5: serving: this food already has this portion"]
+}
+
+test "a comma in a size doesn't pass for a smaller one" {
+  expect problems("food,portion,size,\nbar,serving,1,5 g\n")
+    == [`line 2: serving: expected a size above 0, such as 40 g or 6 serving, but found "1"`]
+}

@@ -1,0 +1,39 @@
+// The portions that a user's foods are labeled for.
+import ./portion_rules { size_among }
+import ./sizes { FoodSize, WrittenSize, size_of_unit }
+
+pub data Portion { food: Text, name: Text, size: FoodSize }
+
+// `list` is in the order of the file, and the maps have positions in it.
+pub type Portions {
+  pub readonly list: List<Portion> = [],
+  by_name: Map<(Text, Text), Size> = Map(),
+}
+  claim every key, at in @by_name {
+    at < @list.size and @list[at].food == key.0 and @list[at].name == key.1
+  }
+  claim every at, portion in @list { @by_name.get((portion.food, portion.name)) == at }
+
+internal fn Portions.new() -> Portions {
+  claim result.list.size == 0
+
+  Portions {}
+}
+
+internal fn Portions.add(edit self, take portion: Portion) {
+  proved require not @list.any(other => other.food == portion.food and other.name == portion.name)
+  claim @list == old @list + [old portion]
+
+  @by_name[(portion.food, portion.name)] = @list.size
+  @list.push(portion)
+}
+
+// Reads a size of this food, such as 100 g or 1 serving. Returns none if it isn't one.
+pub fn Portions.read_size(self, food: Str, text: Str) -> FoodSize? {
+  claim result?.value() == size_among(@list, food, text)
+
+  written = try WrittenSize.read(text)
+  if size_of_unit(written.measure) is some(unit) { return unit.times(written.count) }
+  at = try @by_name.get((food, written.measure))
+  @list[at].size.times(written.count)
+}
