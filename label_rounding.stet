@@ -5,6 +5,8 @@ pub module
 
 import ./src/exact
 import ./src/figures
+import ./src/lab_rules
+import ./src/lab_sheets
 import ./src/nutrients
 import ./src/portion_file
 import ./src/portion_rules
@@ -77,4 +79,19 @@ pub fn declare_sheet(version: Version, sheet: Str) -> Text fails Refused {
   }
 
   sheets.declare(version, sheet)
+}
+
+// Takes CSV with the columns food, nutrient, amount, unit and per. Returns CSV with the columns
+// food, portion, nutrient, declared and percent, or fails with every row that's wrong.
+pub fn declare_portions(version: Version, portions: Portions, sheet: Str) -> Text fails Refused {
+  // One wrong row refuses the whole sheet, and a sheet with nothing wrong is never refused.
+  claim succeeds == lab_rules.is_declarable(version, portions.list, sheet)
+
+  // Each portion gets the values for its own exact amounts, and none is added or left out.
+  claim if succeeds { lab_rules.is_declared(version, portions.list, sheet, result) }
+
+  // What may be the rest of an amount is never dropped from under a blank heading.
+  claim if sheet_layout.has_split_amount(sheet) { fails }
+
+  lab_sheets.declare(version, portions, sheet)
 }

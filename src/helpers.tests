@@ -30,3 +30,22 @@ pub fn scale_of(rows: [Row]) -> Scale {
   for each_row in rows { scale.add(each_row) }
   scale
 }
+
+pub const lab_tables = """
+  version "1"
+    nutrient "fat" in g
+      amount below 0.5 -> fixed 0
+      amount from 0.5 below 5 -> nearest 0.5 ties up trim
+      amount from 5 -> nearest 1 ties up
+      reference 78 g basis declared
+      percent any -> nearest 1 ties up
+    nutrient "sodium" in mg
+      amount below 5 -> fixed 0
+      amount from 5 through 140 -> nearest 5 ties up
+      amount above 140 -> nearest 10 ties up
+      reference 2300 mg basis exact
+      percent any -> nearest 1 ties up
+    nutrient "vitamin D" in mcg
+      amount below 50 -> nearest 0.1 ties up
+      reference none
+  """

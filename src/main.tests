@@ -1,5 +1,6 @@
 // These tests run the real main on a simulated machine.
 import server/scenarios { CommandResult, run_command, start_command, write_file }
+import ./helpers { lab_tables }
 
 const sample_tables: Str = embed "../examples/tables.txt"
 const sample_amounts: Str = embed "../examples/amounts.csv"
@@ -125,25 +126,6 @@ test "a nutrient or a unit in another case is refused" with scenarios {
       ])
   })
 }
-
-const lab_tables = """
-  version "1"
-    nutrient "fat" in g
-      amount below 0.5 -> fixed 0
-      amount from 0.5 below 5 -> nearest 0.5 ties up trim
-      amount from 5 -> nearest 1 ties up
-      reference 78 g basis declared
-      percent any -> nearest 1 ties up
-    nutrient "sodium" in mg
-      amount below 5 -> fixed 0
-      amount from 5 through 140 -> nearest 5 ties up
-      amount above 140 -> nearest 10 ties up
-      reference 2300 mg basis exact
-      percent any -> nearest 1 ties up
-    nutrient "vitamin D" in mcg
-      amount below 50 -> nearest 0.1 ties up
-      reference none
-  """
 
 const lab_header = "food,nutrient,amount,unit,per\n"
 

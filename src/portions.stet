@@ -8,6 +8,7 @@ pub data Portion { food: Text, name: Text, size: FoodSize }
 pub type Portions {
   pub readonly list: List<Portion> = [],
   by_name: Map<(Text, Text), Size> = Map(),
+  by_food: Map<Text, List<Size>> = Map(),
 }
   claim every key, at in @by_name {
     at < @list.size and @list[at].food == key.0 and @list[at].name == key.1
@@ -25,8 +26,12 @@ internal fn Portions.add(edit self, take portion: Portion) {
   claim @list == old @list + [old portion]
 
   @by_name[(portion.food, portion.name)] = @list.size
+  @by_food.get_or_insert(portion.food, []).push(@list.size)
   @list.push(portion)
 }
+
+// Returns where the food's portions are in `list`, in order, or none if it has no portion.
+internal fn Portions.positions_of(self, food: Str) -> read List<Size>? { @by_food.get(food) }
 
 // Reads a size of this food, such as 100 g or 1 serving. Returns none if it isn't one.
 pub fn Portions.read_size(self, food: Str, text: Str) -> FoodSize? {

@@ -1,4 +1,5 @@
 // What a version makes of a whole sheet, for claims. None of this is built.
+import ./exact { Ratio }
 import ./notation { amount_value }
 import ./nutrients { Amount, Declaration }
 import ./sheet_layout { Row, is_well_formed, lists, rows_of, table_of }
@@ -24,7 +25,8 @@ pub spec fn is_declared(version: Version, sheet: [u8], output: [u8]) -> Bool {
 
 pub spec fn are_right(version: Version, rows: [Row]) -> Bool {
   every at, row in rows {
-    has_rules_for(version, row) and not lists(rows[..at], row.food(), row.name())
+    has_rules_for(version, row, amount_value(amount_in(row)))
+      and not lists(rows[..at], row.food(), row.name())
   }
 }
 
@@ -34,33 +36,47 @@ pub spec fn has_values_for(version: Version, rows: [Row], output: [List<List<u8>
     and every at, row in rows { is_output_for(version, row, output[at + 1]) }
 }
 
-pub spec fn has_rules_for(version: Version, row: Row) -> Bool {
-  opaque
-  any name, rules in version.nutrients {
-    name == row.name() and any amount: Amount { is_amount_in(row, amount) and rules.covers(amount) }
-  }
-}
-
 // Whether the cells show what the row's own nutrient gives for the row's own amount.
 pub spec fn is_output_for(version: Version, row: Row, cells: [List<u8>]) -> Bool {
   opaque
+  [food, nutrient, declared, percent] = cells else return false
+  food == row.food()
+    and nutrient == row.name()
+    and are_values_for(version, row, amount_value(amount_in(row)), declared, percent)
+}
+
+// Here and below, `quantity` is how much of the row's nutrient to declare, in the row's unit.
+pub spec fn has_rules_for(version: Version, row: Row, quantity: Ratio?) -> Bool {
+  opaque
+  any name, rules in version.nutrients {
+    name == row.name()
+      and any amount: Amount { is_amount_in(row, quantity, amount) and rules.covers(amount) }
+  }
+}
+
+pub spec fn are_values_for(
+  version: Version,
+  row: Row,
+  quantity: Ratio?,
+  declared: [u8],
+  percent: [u8],
+) -> Bool {
+  opaque
   any name, rules in version.nutrients {
     name == row.name() and any amount: Amount {
-      is_amount_in(row, amount)
-        and any values: Declaration { rules.gives(amount, values) and shows(cells, row, values) }
+      is_amount_in(row, quantity, amount) and any values: Declaration {
+        rules.gives(amount, values) and shows(declared, percent, values)
+      }
     }
   }
 }
 
-pub spec fn is_amount_in(row: Row, amount: Amount) -> Bool {
-  amount_value(amount_in(row)) == amount.quantity.value() and amount.unit == unit_in(row)
+pub spec fn is_amount_in(row: Row, quantity: Ratio?, amount: Amount) -> Bool {
+  quantity == amount.quantity.value() and amount.unit == unit_in(row)
 }
 
-pub spec fn shows(cells: [List<u8>], row: Row, values: Declaration) -> Bool {
-  [food, nutrient, declared, percent] = cells else return false
-  food == row.food()
-    and nutrient == row.name()
-    and values.amount.is_printed_as(declared, " " + values.unit)
+pub spec fn shows(declared: [u8], percent: [u8], values: Declaration) -> Bool {
+  values.amount.is_printed_as(declared, " " + values.unit)
     and if values.percent is some(figure) {
       figure.is_printed_as(percent, "%")
     } else {
@@ -68,12 +84,12 @@ pub spec fn shows(cells: [List<u8>], row: Row, values: Declaration) -> Bool {
     }
 }
 
-// A row's text leaves no choice of amount.
-pub proof fn has_one_amount(row: Row, amount: Amount) {
-  require is_amount_in(row, amount)
+// A row and a quantity leave no choice of amount.
+pub proof fn has_one_amount(row: Row, quantity: Ratio?, amount: Amount) {
+  require is_amount_in(row, quantity, amount)
 
   claim every other: Amount {
-    if is_amount_in(row, other) { identical(other, amount) }
+    if is_amount_in(row, quantity, other) { identical(other, amount) }
   } by {
     other.quantity.numerator.equals_by_value(amount.quantity.numerator)
     other.quantity.denominator.equals_by_value(amount.quantity.denominator)

@@ -1,10 +1,13 @@
 // Turns a CSV sheet of exact amounts into a sheet of the values to print.
 import ./entries { Entries, Entry }
 import ./exact { Fraction }
+import ./notation { amount_value }
 import ./nutrients { Amount }
-import ./problems { Problem, Refused }
+import ./problems { BadEntry, Problem, Refused }
 import ./sheet_layout { Row, bytes_of, is_well_formed, lists, rows_of }
-import ./sheet_rules { amount_headings, are_right, has_rules_for, has_values_for, is_output_for }
+import ./sheet_rules {
+  amount_headings, amount_in, are_right, has_rules_for, has_values_for, is_output_for,
+}
 import ./sheet_writer { SheetWriter }
 import ./tables { Version }
 
@@ -61,19 +64,8 @@ pub fn declare(version: Version, sheet: Str) -> Text {
   output.into_text()
 }
 
-type BadEntry = repeated | not_a_number(Text)
-
-BadEntry is Shown {
-  fn text(self) -> Text {
-    match self {
-      :repeated => "this food already has an amount for it"
-      :not_a_number(text) => "expected an amount such as 2.5 or 10/3, but found \"{text}\""
-    }
-  }
-}
-
 fn declared_row(version: Version, entry: Entry) -> List<Text> {
-  claim succeeds == has_rules_for(version, entry.row())
+  claim succeeds == has_rules_for(version, entry.row(), amount_value(amount_in(entry.row())))
   claim if succeeds {
     result.size == 4 and is_output_for(version, entry.row(), bytes_of(result))
   }
@@ -81,7 +73,7 @@ fn declared_row(version: Version, entry: Entry) -> List<Text> {
   [food, nutrient, number, unit] = entry.cells else panic("an entry has a cell for each column")
   quantity = Fraction.read(number) else fail BadEntry.not_a_number(number)
   amount = Amount { quantity, unit }
-  proof sheet_rules.has_one_amount(entry.row(), amount)
+  proof sheet_rules.has_one_amount(entry.row(), amount.quantity.value(), amount)
   values = version.declare(nutrient, amount)
   [food, nutrient, values.amount_text(), values.percent_text() else ""]
 }
