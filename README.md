@@ -37,6 +37,51 @@ list ends at a wrong header, a stray quote or a lone CR, since the rows after it
 exits with 1 for a mistake in the tables, the version or the amounts, with 2 for a wrong command line
 or a file that it can't read as UTF-8 text, and with 3 if its output was lost.
 
+## From lab results to a label
+
+Labs report nutrients per 100 g, and often in other units than the label's. Give their results as they
+come, with a `per` column that says how much of the food has each amount:
+
+    food,nutrient,amount,unit,per
+    oat bar,fat,1.2,g,100 g
+    oat bar,vitamin C,1790,µg,1 serving
+    soup,fiber,850,mg,100 mL
+
+List the portions to label in a second CSV file:
+
+    food,portion,size
+    oat bar,serving,40 g
+    oat bar,box,6 serving
+    soup,can,0.4 L
+
+Then
+
+    tmp/labelround --portions examples/portions.csv examples/tables.txt 2020 examples/results.csv
+
+prints each portion in order, with its food's nutrients in the order of the results:
+
+    food,portion,nutrient,declared,percent
+    oat bar,serving,fat,0 g,1%
+    oat bar,serving,vitamin C,1.8 mg,less than 2%
+    oat bar,box,fat,3 g,4%
+    oat bar,box,vitamin C,10.7 mg,10%
+    soup,can,fiber,3 g,12%
+
+A portion's amount is exactly amount × the portion's size ÷ per, and it gets its own range, rounding
+and percentage. So the box has 3 g of fat, though each of its servings shows 0 g.
+
+A size is a number above 0, written as an amount is, then spaces, then a measure. That's a weight (`g`,
+`kg`), a volume (`ml`, `mL`, `l`, `L`) or the exact name of one of the food's portions, which in the
+portions file has to be on an earlier row. `per` is a size too. Without `--portions` it's ignored.
+
+A portion's row is wrong if its food or portion is blank, if it repeats one, if it's named as one of
+those units or if its size is invalid. Those rows are listed under the portions file's name, the
+command exits with 1, and the amounts aren't checked. A food with no amounts prints nothing.
+
+An amount's row is also wrong if its `per` is invalid or its food has no portion. So is one where a
+portion lacks a rule, or is a volume while `per` is a weight, or the reverse. The message then names
+the first such portion.
+
 ## The library
 
 In your own project, run `stet add PATH/TO/THIS/FOLDER labels/label_rounding`. The library reads no
@@ -58,6 +103,20 @@ fn main() {
 `read_tables` fails with a `TableError`, `version` with an `UnknownVersion`, and `declare` with a
 `MissingRule`. `declare_sheet` fails with `Refused`, whose text is its problems in order, one to a
 line. label_rounding.stet lists all that's public.
+
+For lab results, `read_portions(text)` reads a portions file, and
+`declare_portions(version, portions, sheet)` declares a whole sheet. Both fail with `Refused`. For a
+single amount, read the two sizes and scale it:
+
+```stet
+portions = read_portions(io.read_text("portions.csv"))
+per = FoodSize.read("100 g") else panic("that's a weight")
+box = portions.read_size("oat bar", "1 box") else panic("the bar has a box")
+amount = Amount { quantity: Fraction.whole(1200), unit: "mg" }
+values = rules.version("2020").declare("fat", amount.in_portion(per, box))  // 3 g and 4%
+```
+
+`in_portion` fails with `MixedSizes` if one size is a weight and the other is a volume.
 
 ## The table format
 

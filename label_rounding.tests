@@ -8,6 +8,29 @@ test "the call that README.md shows" {
   expect values.percent_text() == "4%"
 }
 
+const sample_portions: Str = embed "examples/portions.csv"
+const sample_results: Str = embed "examples/results.csv"
+
+test "the lab results that README.md shows" {
+  rules = read_tables(sample)
+  portions = read_portions(sample_portions)
+  expect declare_portions(rules.version("2020"), portions, sample_results) == """
+    food,portion,nutrient,declared,percent
+    oat bar,serving,fat,0 g,1%
+    oat bar,serving,vitamin C,1.8 mg,less than 2%
+    oat bar,box,fat,3 g,4%
+    oat bar,box,vitamin C,10.7 mg,10%
+    soup,can,fiber,3 g,12%
+
+    """
+
+  per = FoodSize.read("100 g") else panic("that's a weight")
+  box = portions.read_size("oat bar", "1 box") else panic("the bar has a box")
+  amount = Amount { quantity: Fraction.whole(1200), unit: "mg" }
+  values = rules.version("2020").declare("fat", amount.in_portion(per, box))
+  expect values.amount_text() == "3 g" and values.percent_text() == "4%"
+}
+
 fn refusal_text(rows: Str) -> Text {
   declare_sheet(read_tables(sample).version("2010"), "food,nutrient,amount,unit\n{rows}") catch e {
     "{e}"

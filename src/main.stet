@@ -1,21 +1,25 @@
-// labelround TABLES VERSION [AMOUNTS]
+// labelround [--portions FILE] TABLES VERSION [AMOUNTS]
 import cli
 import io
 import system
 import ../label_rounding {
-  Refused, TableError, UnknownVersion, Version, declare_sheet, read_tables,
+  Refused, TableError, UnknownVersion, Version, Portions, declare_portions, declare_sheet,
+  read_portions, read_tables,
 }
-import ./sheet_rules { is_declarable, is_declared }
+import ./lab_rules
+import ./portion_rules
+import ./sheet_rules
 
 // Prints the label values for a CSV file of exact amounts, by one version of your tables.
 data Options {
-  tables: cli.File,    // your rounding tables
-  version: Text,       // the version of them to use
-  amounts: cli.File?,  // has the columns food, nutrient, amount and unit (default: standard input)
+  tables: cli.File,     // your rounding tables
+  version: Text,        // the version of them to use
+  amounts: cli.File?,   // has the columns food, nutrient, amount and unit (default: standard input)
+  portions: cli.File?,  // has the columns food, portion and size, and then AMOUNTS needs per too
 }
 
 Options is cli.Cli {
-  tables as "TABLES", version as "VERSION", amounts as "AMOUNTS"
+  tables as "TABLES", version as "VERSION", amounts as "AMOUNTS", portions as "--portions FILE"
 }
 
 const exit_refused: u8 = 1
@@ -27,7 +31,7 @@ spec fn is_answer_to(options: Options, output: [u8]) -> Bool {
   any read_tables(text) returned tables {
     was_read_from(options.tables.path(), text)
       and tables.versions.get(options.version) is some(version)
-      and declares_input(version, options.amounts?.path(), output)
+      and declares_input(version, options, output)
   }
 }
 
@@ -35,14 +39,26 @@ spec fn was_read_from(path: Path, text: Str) -> Bool {
   any io.read_text(named, _) returned contents { named == path and contents == text }
 }
 
-// `path` is none for standard input.
-spec fn declares_input(version: Version, path: Path?, output: [u8]) -> Bool {
+spec fn declares_input(version: Version, options: Options, output: [u8]) -> Bool {
   any io.reader_or_stdin(named) returned input {
-    named == path and any io.Reader.read_all(reader, _) returned sheet {
+    named == options.amounts?.path() and any io.Reader.read_all(reader, _) returned sheet {
       identical(reader, input)
-        and is_declarable(version, sheet)
-        and is_declared(version, sheet, output)
+        and if options.portions is some(file) {
+          declares_portions(version, file.path(), sheet, output)
+        } else {
+          sheet_rules.is_declarable(version, sheet)
+            and sheet_rules.is_declared(version, sheet, output)
+        }
     }
+  }
+}
+
+spec fn declares_portions(version: Version, path: Path, sheet: [u8], output: [u8]) -> Bool {
+  any read_portions(text) returned portions {
+    was_read_from(path, text)
+      and portion_rules.is_read_as(text, portions.list)
+      and lab_rules.is_declarable(version, portions.list, sheet)
+      and lab_rules.is_declared(version, portions.list, sheet, output)
   }
 }
 
@@ -51,20 +67,37 @@ fn declared_sheet(options: Options) -> Text {
 
   tables = read_tables(io.read_text(options.tables.path()))
   version = tables.version(options.version)
+  portions = if options.portions is some(file) { portions_in(file) } else { none }
   bytes = io.reader_or_stdin(options.amounts?.path()).read_all()
   sheet = bytes.utf8() else fail NotUtf8 {}
-  declare_sheet(version, sheet)
+  if portions is some(given) {
+    declare_portions(version, given, sheet)
+  } else {
+    declare_sheet(version, sheet)
+  }
 }
 
+fn portions_in(file: cli.File) -> Portions {
+  read_portions(io.read_text(file.path())) catch Refused(refused) {
+    fail WrongPortions { file_name: file.text(), refused }
+  }
+}
+
+type WrongPortions { file_name: Text, refused: Refused }
 type NotUtf8 {}
 
 fn report(exit_code: u8, message: Str) -> u8 {
   io.report(exit_code, "labelround: {system.unquoted_line(message)}")
 }
 
+fn report_rows(file_name: Str, refused: Refused) -> u8 {
+  for problem in refused.problems { _ = report(exit_refused, "{file_name}: {problem}") }
+  exit_refused
+}
+
 fn main() -> u8 {
   // Nothing is printed unless every row has its values.
-  claim before io.write_stdout(_) { declare_sheet returned _ }
+  claim before io.write_stdout(_) { declare_sheet returned _ or declare_portions returned _ }
 
   // What's printed is the answer to the command line, and it's printed at most once.
   claim before io.write_stdout(output) {
@@ -85,10 +118,8 @@ fn main() -> u8 {
       NotUtf8(_) => report(exit_unreadable, "{amounts_name}: it isn't UTF-8 text")
       TableError(error) => report(exit_refused, "{options.tables.text()}: {error}")
       UnknownVersion(error) => report(exit_refused, "{options.tables.text()}: {error}")
-      Refused(refused) => {
-        for problem in refused.problems { _ = report(exit_refused, "{amounts_name}: {problem}") }
-        exit_refused
-      }
+      WrongPortions(wrong) => report_rows(wrong.file_name, wrong.refused)
+      Refused(refused) => report_rows(amounts_name, refused)
     }
   }
 

@@ -138,6 +138,46 @@ test "with no portions, units are converted and per is ignored" with scenarios {
   })
 }
 
+fn run_lab(portions: Str, rows: Str) -> CommandResult {
+  write_file("lab", lab_tables)
+  write_file("portions.csv", "food,portion,size\n{portions}")
+  run_command("--portions portions.csv lab 1", input: "{lab_header}{rows}")
+}
+
+test "lab results become a label for each portion" with scenarios {
+  labels = """
+    food,portion,nutrient,declared,percent
+    bar,serving,fat,0 g,0%
+    bar,serving,sodium,140 mg,6%
+    bar,box,fat,3 g,4%
+    bar,box,sodium,860 mg,38%
+
+    """
+  with_tool(() => {
+    rows = "bar,fat,1.2,g,100 g\nbar,sodium,0.36,g,100 g\n"
+    expect run_lab("bar,serving,40 g\nbar,box,6 serving\n", rows)
+      == CommandResult { stdout: labels }
+  })
+}
+
+test "a wrong lab result means no label at all" with scenarios {
+  with_tool(() => {
+    expect run_lab("bar,serving,40 g\n", "bar,fat,1.2,g,100 g\nBar,sodium,360,mg,100 g\n")
+      == refusal(1, [`standard input: line 3: sodium: the food "Bar" has no portion`])
+  })
+}
+
+test "wrong portions are listed under their file's name, and the amounts aren't read"
+    with scenarios {
+  refused = refusal(1, [
+    `portions.csv: line 2: box: "serving" isn't g, kg, ml, mL, l, L or an earlier portion of this food`,
+  ])
+  with_tool(() => {
+    expect run_lab("bar,box,6 serving\nbar,serving,40 g\n", "bar,salt,x,g,\n") == refused
+    expect run_command("lab 1 missing --portions portions.csv") == refused
+  })
+}
+
 test "a wrong command line or an unreadable file exits with 2" with scenarios {
   with_tool(() => {
     expect run_command("tables").exit_code == 2
@@ -145,6 +185,10 @@ test "a wrong command line or an unreadable file exits with 2" with scenarios {
     expect run_command("tables 2020 x") == refusal(2, ["x: no such file or folder"])
     expect run_command("tables 2020", input: [0xb5])
       == refusal(2, ["standard input: it isn't UTF-8 text"])
+    expect run_command("tables 2020 amounts --portions").exit_code == 2
+    expect run_command("--portions x tables 2020") == refusal(2, ["x: no such file or folder"])
+    write_file("latin1", [0xb5])
+    expect run_command("--portions latin1 tables 2020").exit_code == 2
     expect run_command("--help").stdout.contains("usage")
   })
 }

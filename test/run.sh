@@ -40,3 +40,9 @@ test ! -s out
 
 expect_exit 2 "$PROGRAM" missing 1 amounts
 expect_text err 'no such file or folder'
+
+printf 'food,portion,size\nbar,serving,40 g\nbar,box,6 serving\n' > portions
+printf 'food,nutrient,amount,unit,per\nbar,fat,1200,mg,100 g\n' > results
+printf 'food,portion,nutrient,declared,percent\nbar,serving,fat,0.5 g,1%%\nbar,box,fat,3.0 g,4%%\n' > expected
+expect_exit 0 "$PROGRAM" --portions portions tables 1 results
+diff expected out
