@@ -110,6 +110,31 @@ pub fn Fraction.divided_by(self, divisor: Fraction) -> Fraction {
   }
 }
 
+// Finding a common divisor takes quadratic time, so it only pays for numbers up to about this long.
+const max_bits_to_simplify = 512
+
+// Returns the same number, in lowest terms unless it's very long.
+pub fn Fraction.simplified(self) -> Fraction {
+  claim result.value().equals(@value())
+  claim result.numerator.is_zero() == @numerator.is_zero()
+
+  if max(@numerator.bit_length(), @denominator.bit_length()) > max_bits_to_simplify { return self }
+  common = @numerator.gcd(@denominator)
+  Fraction {
+    numerator: exact_quotient(@numerator, common),
+    denominator: exact_quotient(@denominator, common),
+  }
+}
+
+// Nat.gcd isn't proved, so its answer is checked here.
+fn exact_quotient(number: Nat, divisor: Nat) -> Nat {
+  claim divisor.value() > 0 and result.value() * divisor.value() == number.value()
+
+  division = number.div_rem(divisor) else panic("a common divisor isn't 0")
+  if not division.remainder.is_zero() { panic("a common divisor leaves no remainder") }
+  division.quotient
+}
+
 pub fn Fraction.percent_of(self, whole: Fraction) -> Fraction {
   require not whole.numerator.is_zero()
 

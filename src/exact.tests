@@ -41,3 +41,10 @@ test compared {
   "1/3", "0.333333333333333333333333333333" => 1
   "10", "9.99"                              => 1
 }
+
+test "a simplified fraction is the same number" {
+  expect fraction("2.50/15").simplified() == fraction("1/6")
+  expect fraction("0.00").simplified() == Fraction.zero()
+  long = fraction("{"9".repeat(3000)}.0")
+  expect long.simplified().compare(long) == 0
+}

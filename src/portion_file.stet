@@ -4,7 +4,7 @@ import ./portion_rules { are_portions_of, are_right, is_right_after, portion_hea
 import ./portions { Portion, Portions }
 import ./problems { Problem, Refused }
 import ./sheet_layout { Row, is_well_formed, lists, rows_of }
-import ./sizes { WrittenSize, size_of_unit }
+import ./sizes { FoodSize, WrittenSize, size_of_unit }
 
 // Returns a portion for every row of `file`, or fails with Refused.
 pub fn read(file: Str) -> Portions {
@@ -45,7 +45,10 @@ pub fn read(file: Str) -> Portions {
       spec done += [entry.row()]
       if problems.is_empty() {
         size = portions.read_size(food, size_text) else panic("every row so far is right")
-        portions.add(Portion { food, name, size })
+
+        // Otherwise the digits would pile up where each portion is measured in the one before it.
+        simplest = FoodSize { ..size, quantity: size.quantity.simplified() }
+        portions.add(Portion { food, name, size: simplest })
       }
     }
   } catch problem {

@@ -81,3 +81,8 @@ test "a comma in a size doesn't pass for a smaller one" {
   expect problems("food,portion,size,\nbar,serving,1,5 g\n")
     == [`line 2: serving: expected a size above 0, such as 40 g or 6 serving, but found "1"`]
 }
+
+test "a chain of portions doesn't pile up digits" {
+  rows = List.filled_by(500, at => "bar,{at + 1},{if at % 2 == 0 { "0.5" } else { "2.0" }} {at}\n")
+  expect read("{header}bar,0,30 g\n{rows.join("")}").list[500].size == food_size("30 g")
+}

@@ -34,7 +34,8 @@ pub spec fn are_portions_of(rows: [Row], portions: [Portion]) -> Bool {
   portions.size == rows.size and every at, row in rows {
     portions[at].food == row.food()
       and portions[at].name == row.name()
-      and size_among(portions[..at], row.food(), size_in(row)) == portions[at].size.value()
+      and size_among(portions[..at], row.food(), size_in(row)) is some(size)
+      and portions[at].size.value().equals(size)
   }
 }
 

@@ -19,6 +19,10 @@ pub spec fn Extent.times(self, count: Ratio) -> Extent {
   Extent { quantity: @quantity.times(count), dimension: @dimension }
 }
 
+pub spec fn Extent.equals(self, other: Extent) -> Bool {
+  @quantity.equals(other.quantity) and @dimension == other.dimension
+}
+
 // A size as it's written. Its measure may be a unit or the name of a portion.
 pub data WrittenSize { count: Fraction, measure: Str } where not count.numerator.is_zero()
 
