@@ -125,7 +125,14 @@ pub fn Nutrient.declare(self, amount: Amount) -> Declaration {
     notation.unit_weight(amount.unit) is not none and notation.unit_weight(result.unit) is not none
   }
 
+  // The usual case needs no copy of the quantity.
+  if amount.unit == @unit { return @values_for(amount.quantity) }
   exact = units.convert(amount.quantity, amount.unit, @unit) else fail MissingRule.for_unit(@unit)
+  @values_for(exact)
+}
+
+// `exact` is in the nutrient's own unit.
+fn Nutrient.values_for(self, exact: Fraction) -> Declaration {
   declared = @amounts.figure_for(exact) else fail MissingRule.for_amount
   percent = @daily_value?.percent_figure(exact, declared)
   Declaration { amount: declared, unit: @unit, percent }
