@@ -1,5 +1,8 @@
 // Compares the library, from table text to printed sheet, with a slow model that shares no code
 // with it. The model's tables count in hundredths, and it rounds by walking through the multiples.
+import ./lab_sheets
+import ./portion_file
+import ./portions { Portions }
 import ./problems { Refused }
 import ./sheets
 import ./table_file
@@ -366,4 +369,152 @@ test "a sheet of several nutrients matches the model" (
 
   // Once the wrong rows are taken out, the rest are declared.
   expect sheets.declare(tables.version("B"), sheet_text(right_rows, layout)) == output
+}
+
+// Lab results. Few foods and names are used, so that rows often refer to each other.
+type LabFood = bar | pie
+type Small = Int where 1 <= it <= 3
+
+table PortionName | text: Str {
+  serving         | "serving"
+  big_serving     | "Serving"
+  family_box      | "family box"
+  liter           | "L"
+  blank           | ""
+}
+
+// `scale` is how many grams or milliliters it is.
+table SizeUnit | text: Str | scale: Int | is_volume: Bool {
+  gram         | "g"       | 1          | false
+  kilogram     | "kg"      | 1000       | false
+  small_ml     | "ml"      | 1          | true
+  big_ml       | "mL"      | 1          | true
+  small_l      | "l"       | 1000       | true
+  big_l        | "L"       | 1000       | true
+}
+
+type Measure = unit(SizeUnit) | serving | family_box
+
+// This is `top / bottom` grams, milliliters or portions, whichever unit it's written in.
+data ModelSize { top: Small, bottom: Small, measure: Measure }
+data ModelPortion { food: LabFood, name: PortionName, size: ModelSize }
+type ModelPortions = List<ModelPortion> where it.size <= 12
+
+// `fourths` is the amount, in fourths of a milligram, whichever unit it's written in.
+data LabRow { food: LabFood, name: LabNutrient, fourths: Halves, unit: Weight, per: ModelSize }
+type LabNutrient = iron | zinc | salt
+
+// Grams or milliliters.
+data Bulk { top: Int, bottom: Int, is_volume: Bool }
+
+fn ModelSize.text(self) -> Text {
+  match @measure {
+    :unit(unit) => "{@top}/{@bottom * unit.scale} {unit.text}"
+    :serving => "{@top}/{@bottom}  serving"
+    :family_box => "{@top}.0/{@bottom} family box"
+  }
+}
+
+// Returns none if it's measured in a portion that isn't among these.
+fn ModelSize.bulk(self, food: LabFood, portions: [ModelPortion]) -> Bulk? {
+  if @measure is :unit(unit) {
+    return Bulk { top: @top, bottom: @bottom, is_volume: unit.is_volume }
+  }
+
+  at = try @position(food, portions)
+  each_one = try portions[at].size.bulk(food, portions[..at])
+  Bulk { ..each_one, top: each_one.top * @top, bottom: each_one.bottom * @bottom }
+}
+
+fn ModelSize.position(self, food: LabFood, portions: [ModelPortion]) -> Int? {
+  name: PortionName = if @measure == :serving { :serving } else { :family_box }
+  portions.find_where(portion => portion.food == food and portion.name == name)
+}
+
+fn ModelPortion.is_right(self, earlier: [ModelPortion]) -> Bool {
+  @name is not (:liter | :blank)
+    and not earlier.any(other => other.food == @food and other.name == @name)
+    and (@size.measure is :unit(_) or @size.position(@food, earlier) is not none)
+}
+
+fn portions_text(portions: [ModelPortion]) -> Text {
+  rows = portions.map(portion => "{portion.size.text()},{portion.food},{portion.name.text}\n")
+  "size,food,portion\n{rows.join("")}"
+}
+
+test "a file's wrong portions match the model" (portions: ModelPortions) {
+  var wrong = List<Int>(), listed = List<Int>()
+  for at, portion in portions {
+    if not portion.is_right(portions[..at]) { wrong.push(at + 2) }
+  }
+
+  _ = portion_file.read(portions_text(portions)) catch e {
+    listed = e.problems.map(problem => problem.line)
+  }
+
+  expect listed == wrong
+}
+
+// The version lacks salt. Returns the row's line for the portion, or none if it can't have one.
+fn LabRow.print(self, nutrients: [ModelNutrient], portions: [ModelPortion], at: Int) -> Text? {
+  (size, per) = (try portions[at].size.bulk(@food, portions), try @per.bulk(@food, portions))
+  if size.is_volume != per.is_volume { return none }
+  (top, bottom) = (@fourths * 25 * size.top * per.bottom, size.bottom * per.top)
+  values = try (try nutrients.get(Int(@name))).print(top, bottom, "mg")
+  "{@food},{portions[at].name.text},{@name},{values}\n"
+}
+
+fn results_text(rows: [LabRow]) -> Text {
+  lines = rows.map(row => {
+    amount = "{row.fourths * 250}/{row.unit.micrograms}"
+    "{row.per.text()},{row.food},{row.name},{amount},{row.unit.text}\n"
+  })
+
+  "per,food,nutrient,amount,unit\n{lines.join("")}"
+}
+
+test "each portion's label matches the model" (
+  nutrients: [ModelNutrient; 2],
+  drawn: ModelPortions,
+  rows: List<LabRow>,
+) {
+  var portions = List<ModelPortion>()
+  for portion in drawn {
+    if portion.is_right(portions) { portions.push(portion) }
+  }
+
+  tables =
+    table_file.read("version a\n{nutrients[0].text("iron", "mg")}{nutrients[1].text("zinc", "mg")}")
+  (version, given) = (tables.version("a"), portion_file.read(portions_text(portions)))
+
+  // Each row is tried alone too, since most rows of a long sheet are repeats.
+  var right_rows = List<LabRow>(), wrong = List<Int>()
+  for at, row in rows {
+    own = List.filled_by(portions.size, n => n).filter(n => portions[n].food == row.food)
+    suits = not own.is_empty() and own.all(n => row.print(nutrients, portions, n) is not none)
+    expect refused_lines(version, given, [row]).is_empty() == suits
+    if not suits or rows[..at].any(other => other.repeats(row)) { wrong.push(at + 2) }
+    if suits and not right_rows.any(other => other.repeats(row)) { right_rows.push(row) }
+  }
+
+  expect refused_lines(version, given, rows) == wrong
+
+  var output = "food,portion,nutrient,declared,percent\n"
+  for at, portion in portions {
+    for row in right_rows.filter(row => row.food == portion.food) {
+      output.add(row.print(nutrients, portions, at) else panic("the row is right"))
+    }
+  }
+
+  expect lab_sheets.declare(version, given, results_text(right_rows)) == output
+}
+
+fn LabRow.repeats(self, other: LabRow) -> Bool { @food == other.food and @name == other.name }
+
+fn refused_lines(version: Version, portions: Portions, rows: [LabRow]) -> List<Int> {
+  _ = lab_sheets.declare(version, portions, results_text(rows)) catch e {
+    return e.problems.map(problem => problem.line)
+  }
+
+  []
 }
