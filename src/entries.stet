@@ -79,8 +79,27 @@ pub fn Entries.of(sheet: Str, names: [Text]) -> Entries fails Problem {
   prove every at, heading in headings { heading == headings_of(sheet)[at] }
   line = reader.line
   if has_repeat(headings) { fail csv_problem(line, :duplicate_column) }
-  columns = names.map(name => column(headings, name, line))
+  columns = columns_named(names, headings, line)
   after_amount = if names.has("amount") { blank_after_amount(headings) } else { none }
+  prove columns.size == names.size and every at in 0..names.size {
+    columns[at] == sheet_layout.columns_of(sheet, bytes_of(names))[at]
+  }
+
+  prove columns == sheet_layout.columns_of(sheet, bytes_of(names))
+  prove every name in bytes_of(names) { headings_of(sheet).has(name) }
+  prove names.has("amount") == bytes_of(names).has("amount".bytes)
+  prove is_each_new(headings_of(sheet))
+  prove without_blanks(sheet_layout.table_of(sheet)).size > 0
+  prove unread(reader) == without_blanks(sheet_layout.table_of(sheet))[1..]
+  prove without_blanks(sheet_layout.table_of(sheet))[0].size == headings.size
+  prove rows_in(unread(reader), columns) == rows_of(sheet, bytes_of(names))
+  prove every at, cells in unread(reader) {
+    is_text_at(cells, columns[0])
+      == not sheet_layout.is_spaces(rows_of(sheet, bytes_of(names))[at].food())
+  }
+
+  prove (names.has("amount") and sheet_layout.has_split_amount(sheet))
+    == (after_amount is some(blank) and any cells in unread(reader) { is_text_at(cells, blank) })
   Entries { reader, width: headings.size, columns, after_amount }
 }
 
@@ -189,8 +208,19 @@ fn has_repeat(headings: [Text]) -> Bool {
   false
 }
 
-fn column(headings: [Text], name: Str, line: Int) -> Int {
-  headings.find(name) else fail Problem { line, message: "there's no {name} column" }
+fn columns_named(names: [Text], headings: [Text], line: Int) -> List<Int> {
+  claim succeeds == every name in names { headings.has(name) }
+  claim if succeeds {
+    result.size == names.size and every at, name in names { headings.find(name) == result[at] }
+  }
+
+  var columns = List<Int>()
+  for name in names {
+    columns.push(headings.find(name)
+      else fail Problem { line, message: "there's no {name} column" })
+  }
+
+  columns
 }
 
 fn blank_after_amount(headings: [Text]) -> Int? {

@@ -1,16 +1,27 @@
 // Turns a CSV sheet of lab results into the values to print for each portion.
 import ./entries { Entries, Entry }
 import ./exact { Fraction }
-import ./lab_rules { are_right, has_labels, is_label, is_line, lab_headings, suits_portions }
+import ./lab_rules {
+  are_right, has_labels, is_label, is_line, lab_headings, per_in, quantity_in, suits_portions,
+}
 import ./nutrients { Amount }
-import ./portions { Portions }
+import ./portions { Portion, Portions }
 import ./problems { BadEntry, Problem, Refused }
 import ./sheet_layout { Row, bytes_of, is_well_formed, lists, rows_of }
+import ./sheet_rules { amount_in, has_rules_for, unit_in }
 import ./sheet_writer { SheetWriter }
 import ./tables { Version }
 
 // One portion's rows of the output.
 type Label = List<List<Text>>
+
+spec fn lines_of(label: Label) -> List<List<List<u8>>> { label.map(cells => bytes_of(cells)) }
+
+spec fn are_labels(version: Version, portions: [Portion], rows: [Row], labels: [Label]) -> Bool {
+  labels.size == portions.size and every at, portion in portions {
+    is_label(version, portions, portion, rows, lines_of(labels[at]))
+  }
+}
 
 // Returns each portion's values for the rows of its food, or fails with Refused and returns none.
 pub fn declare(version: Version, portions: Portions, sheet: Str) -> Text {
@@ -20,30 +31,68 @@ pub fn declare(version: Version, portions: Portions, sheet: Str) -> Text {
   labels = labels_from(version, portions, sheet)
   var output = SheetWriter.new()
   output.add(["food", "portion", "nutrient", "declared", "percent"])
-  for label in labels {
-    for cells in label { output.add(cells) }
+  spec rows = rows_of(sheet, lab_headings())
+  for at, label in labels {
+    invariant has_labels(version, portions.list, rows, at, output.rows())
+
+    spec before = output.rows()
+    add_lines(edit output, label)
+    prove output.rows()[..before.size] == before and output.rows()[before.size..] == lines_of(label)
   }
 
   output.into_text()
 }
 
+fn add_lines(edit output: SheetWriter, label: Label) {
+  proved require every cells in label { cells.size > 0 }
+  claim output.rows() == (old output).rows() + lines_of(label)
+
+  for at, cells in label {
+    invariant output.rows() == (old output).rows() + lines_of(label)[..at]
+
+    output.add(cells)
+  }
+}
+
 fn labels_from(version: Version, portions: Portions, sheet: Str) -> List<Label> {
+  claim succeeds == lab_rules.is_declarable(version, portions.list, sheet)
+  claim if succeeds {
+    are_labels(version, portions.list, rows_of(sheet, lab_headings()), result)
+  }
+
   var labels = List.filled(portions.list.size, List<List<Text>>())
   var problems = List<Problem>(), seen = Set<(Text, Text)>()
 
   {
     var unread = Entries.of(sheet, ["food", "nutrient", "amount", "unit", "per"])
+    spec var done: List<Row> = []
+    spec var has_no_slips = true
     while unread.next() is some(found) {
-      if not found.slips.is_empty() { problems.push(found.slips_problem()) }
+      invariant (has_no_slips and unread.is_rest_well_formed())
+        == is_well_formed(sheet, lab_headings())
+      invariant if has_no_slips { done + unread.remaining() == rows_of(sheet, lab_headings()) }
+      invariant every key: (Text, Text) { seen.has(key) == lists(done, key.0, key.1) }
+      invariant problems.is_empty() == (has_no_slips and are_right(version, portions.list, done))
+      invariant labels.size == portions.list.size
+      invariant if problems.is_empty() { are_labels(version, portions.list, done, labels) }
+
+      if not found.slips.is_empty() {
+        spec has_no_slips = false
+        problems.push(found.slips_problem())
+      }
 
       // A row with a slip is listed just once, but a later row can still repeat it.
       entry = found.entry else continue
+      spec earlier = done
+      spec done += [entry.row()]
       (food, nutrient) = (entry.cells[0], entry.cells[1])
       is_new = seen.add((food, nutrient))
       if not found.slips.is_empty() { continue }
       {
         if not is_new { fail BadEntry.repeated }
+        spec before = labels
         add_to_labels(edit labels, version, portions, entry)
+        proof labels_grow(version, portions.list, earlier, entry.row(), before, labels)
       } catch e {
         problems.push(Problem { line: found.line, message: "{nutrient}: {e}" })
       }
@@ -52,30 +101,108 @@ fn labels_from(version: Version, portions: Portions, sheet: Str) -> List<Label> 
     problems.push(problem)
   }
 
+  prove problems.is_empty() == lab_rules.is_declarable(version, portions.list, sheet)
   if not problems.is_empty() { fail Refused { problems } }
   labels
 }
 
 // Adds a line to the label of each portion of the entry's food.
 fn add_to_labels(edit labels: List<Label>, version: Version, portions: Portions, entry: Entry) {
+  proved require labels.size == portions.list.size
+  claim labels.size == portions.list.size
+  claim succeeds == suits_portions(version, portions.list, entry.row())
+  claim if succeeds {
+    have_row_added(version, portions.list, entry.row(), old labels, labels)
+  }
+
   [food, nutrient, number, unit, per_text] =
     entry.cells else panic("an entry has a cell for each column")
+  spec row = entry.row()
+  prove row.food() == food
+    and row.name() == nutrient
+    and amount_in(row) == number
+    and unit_in(row) == unit
+    and per_in(row) == per_text
   quantity = Fraction.read(number) else fail BadEntry.not_a_number(number)
   amount = Amount { quantity, unit }
   positions = portions.positions_of(food) else fail BadEntry.no_portion(food)
   per = portions.read_size(food, per_text) else fail BadEntry.not_a_size(per_text)
-  for at in positions {
+  for count, at in positions {
+    invariant labels.size == portions.list.size
+    invariant every other, portion in portions.list {
+      if positions[..count].has(other) {
+        has_rules_for(version, row, quantity_in(portion, portions.list, row))
+          and has_line_added(
+            version,
+            portions.list,
+            portion,
+            row,
+            (old labels)[other],
+            labels[other],
+          )
+      } else {
+        labels[other] == (old labels)[other]
+      }
+    }
+
     portion = portions.list[at]
-    values = version.declare(nutrient, amount.in_portion(per, portion.size)) catch e {
+    values = {
+      scaled = amount.in_portion(per, portion.size)
+      proof sheet_rules.has_one_amount(row, quantity_in(portion, portions.list, row), scaled)
+      version.declare(nutrient, scaled)
+    } catch e {
+      prove not has_rules_for(version, row, quantity_in(portion, portions.list, row))
       fail BadEntry.in_portion(portion.name, "{e}")
     }
 
-    labels[at].push([
-      food,
-      portion.name,
-      nutrient,
-      values.amount_text(),
-      values.percent_text() else "",
-    ])
+    (declared, percent) = (values.amount_text(), values.percent_text() else "")
+    line: List<Text> = [food, portion.name, nutrient, declared, percent]
+    prove has_rules_for(version, row, quantity_in(portion, portions.list, row))
+    prove is_line(version, portions.list, portion, row, bytes_of(line))
+    labels[at].push(line)
+  }
+}
+
+spec fn have_row_added(
+  version: Version,
+  portions: [Portion],
+  row: Row,
+  before: [Label],
+  after: [Label],
+) -> Bool {
+  before.size == portions.size and after.size == portions.size and every at, portion in portions {
+    if portion.food == row.food() {
+      has_line_added(version, portions, portion, row, before[at], after[at])
+    } else {
+      after[at] == before[at]
+    }
+  }
+}
+
+spec fn has_line_added(
+  version: Version,
+  portions: [Portion],
+  portion: Portion,
+  row: Row,
+  before: Label,
+  after: Label,
+) -> Bool {
+  after.size == before.size + 1
+    and after[..before.size] == before
+    and is_line(version, portions, portion, row, bytes_of(after[before.size]))
+}
+
+proof fn labels_grow(
+  version: Version,
+  portions: [Portion],
+  rows: [Row],
+  row: Row,
+  before: [Label],
+  after: [Label],
+) {
+  require have_row_added(version, portions, row, before, after)
+
+  claim if are_labels(version, portions, rows, before) {
+    are_labels(version, portions, rows + [row], after)
   }
 }

@@ -55,6 +55,7 @@ pub fn read(file: Str) -> Portions {
     problems.push(problem)
   }
 
+  prove problems.is_empty() == portion_rules.is_valid(file)
   if not problems.is_empty() { fail Refused { problems } }
   portions
 }

@@ -14,6 +14,18 @@ pub type Portions {
     at < @list.size and @list[at].food == key.0 and @list[at].name == key.1
   }
   claim every at, portion in @list { @by_name.get((portion.food, portion.name)) == at }
+  claim every food, positions in @by_food { are_positions_of(food, @list, positions) }
+  claim every portion in @list { @by_food.has(portion.food) }
+
+// Whether the food has a portion, and these are the positions of all of them, in order.
+internal spec fn are_positions_of(food: [u8], portions: [Portion], positions: [Size]) -> Bool {
+  positions.size > 0
+    and every at in positions { at < portions.size and portions[at].food == food }
+    and every at, portion in portions { portion.food != food or positions.has(at) }
+    and every later in 0..positions.size {
+      every earlier in 0..later { positions[earlier] < positions[later] }
+    }
+}
 
 internal fn Portions.new() -> Portions {
   claim result.list.size == 0
@@ -31,7 +43,15 @@ internal fn Portions.add(edit self, take portion: Portion) {
 }
 
 // Returns where the food's portions are in `list`, in order, or none if it has no portion.
-internal fn Portions.positions_of(self, food: Str) -> read List<Size>? { @by_food.get(food) }
+internal fn Portions.positions_of(self, food: Str) -> read List<Size>? {
+  claim if result is some(positions) {
+    are_positions_of(food, @list, positions)
+  } else {
+    every portion in @list { portion.food != food }
+  }
+
+  @by_food.get(food)
+}
 
 // Reads a size of this food, such as 100 g or 1 serving. Returns none if it isn't one.
 pub fn Portions.read_size(self, food: Str, text: Str) -> FoodSize? {
