@@ -12,6 +12,7 @@ import ./src/portion_file
 import ./src/portion_rules
 import ./src/portions
 import ./src/problems
+import ./src/sameness  // It has only claims, which this import includes in the proof.
 import ./src/sheet_layout
 import ./src/sheet_rules
 import ./src/sheets
@@ -93,5 +94,18 @@ pub fn declare_portions(version: Version, portions: Portions, sheet: Str) -> Tex
   // What may be the rest of an amount is never dropped from under a blank heading.
   claim if sheet_layout.has_split_amount(sheet) { fails }
 
-  lab_sheets.declare(version, portions, sheet)
+  // Every value is printed beside the name of a food.
+  claim if succeeds {
+    every cells in sheet_layout.table_of(result)[1..] { not sheet_layout.is_spaces(cells[0]) }
+  }
+
+  output = lab_sheets.declare(version, portions, sheet)
+  proof lab_rules.has_foods(
+    version,
+    portions.list,
+    sheet_layout.rows_of(sheet, lab_rules.lab_headings()),
+    portions.list.size,
+    sheet_layout.table_of(output),
+  )
+  output
 }

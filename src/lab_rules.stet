@@ -3,7 +3,7 @@ import ./exact { Ratio }
 import ./notation { amount_value }
 import ./portion_rules { size_among }
 import ./portions { Portion }
-import ./sheet_layout { Row, is_well_formed, lists, rows_of, table_of }
+import ./sheet_layout { Row, is_spaces, is_well_formed, lists, rows_of, table_of }
 import ./sheet_rules { amount_in, are_values_for, has_rules_for }
 import ./tables { Version }
 
@@ -101,4 +101,24 @@ pub spec fn is_line(
     and name == portion.name
     and nutrient == row.name()
     and are_values_for(version, row, quantity_in(portion, portions, row), declared, percent)
+}
+
+pub proof fn has_foods(
+  version: Version,
+  portions: [Portion],
+  rows: [Row],
+  count: Int,
+  output: [List<List<u8>>],
+) {
+  require has_labels(version, portions, rows, count, output),
+    every row in rows { not is_spaces(row.food()) }
+  decreases count
+
+  claim output.size > 0
+    and every cells in output[1..] { cells.size > 0 and not is_spaces(cells[0]) }
+
+  if count > 0 {
+    start = output.size - rows_for(portions[count - 1], rows).size
+    has_foods(version, portions, rows, count - 1, output[..start])
+  }
 }

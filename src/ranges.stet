@@ -26,16 +26,16 @@ pub fn Range.is_empty(self) -> Bool { @ends_before(self) }
 
 pub fn Range.overlaps(self, other: Range) -> Bool {
   // An overlap is never missed.
-  claim every number: Fraction {
-    if @covers(number.value()) and other.covers(number.value()) { result }
+  claim every number: Ratio {
+    if number.bottom > 0 and @covers(number) and other.covers(number) { result }
   }
 
   not @ends_before(other) and not other.ends_before(self)
 }
 
 fn Range.ends_before(self, other: Range) -> Bool {
-  claim every number: Fraction {
-    if @covers(number.value()) and other.covers(number.value()) { not result }
+  claim every number: Ratio {
+    if number.bottom > 0 and @covers(number) and other.covers(number) { not result }
   }
 
   high = @high else return false

@@ -11,7 +11,9 @@ pub data Row { range: Range, rule: Rule }
 // The rows may be in any order, and may leave gaps.
 pub type Scale { pub readonly rows: List<Row> = [] }
   // No number has two rules.
-  claim every number: Fraction { @rows.count(row => row.range.covers(number.value())) <= 1 }
+  claim every number: Ratio {
+    if number.bottom > 0 { @rows.count(row => row.range.covers(number)) <= 1 }
+  }
 
 pub table RowError | message: Str {
   empty_range      | "no number is in this range"

@@ -1,0 +1,192 @@
+// Proves that a label depends on a quantity, and not on how it's written. None of this is built.
+import ./exact { Fraction, Numeral, Ratio }
+import ./figures { Figure }
+import ./notation { converted_value, unit_weight }
+import ./nutrients { Amount, DailyValue, Declaration, Nutrient }
+import ./ranges { Range }
+import ./rounding { Rounding }
+import ./scales { Rule, Scale }
+import ./sizes { FoodSize }
+import ./units
+
+// Whether it's the same number of one unit, or the same number of micrograms.
+pub spec fn is_same_quantity(a: Ratio, a_unit: [u8], b: Ratio, b_unit: [u8]) -> Bool {
+  if a_unit == b_unit { return a.equals(b) }
+  unit_weight(a_unit) is some(a_weight)
+    and unit_weight(b_unit) is some(b_weight)
+    and a.times(a_weight).equals(b.times(b_weight))
+}
+
+pub spec fn are_same(a: Amount, b: Amount) -> Bool {
+  is_same_quantity(a.quantity.value(), a.unit, b.quantity.value(), b.unit)
+}
+
+// If two lab results give the same quantity for each gram or milliliter, they do for equal
+// portions.
+pub proof fn same_result_has_same_quantity(
+  a: Amount,
+  a_per: FoodSize,
+  a_portion: FoodSize,
+  b: Amount,
+  b_per: FoodSize,
+  b_portion: FoodSize,
+) {
+  require a_portion.value().equals(b_portion.value())
+  require is_same_quantity(
+    a.quantity.value().over(a_per.quantity.value()),
+    a.unit,
+    b.quantity.value().over(b_per.quantity.value()),
+    b.unit,
+  )
+
+  claim if a.in_portion(a_per, a_portion) returns first
+      and b.in_portion(b_per, b_portion) returns second {
+    are_same(first, second)
+  }
+
+  (x, y) = (
+    a.quantity.value().over(a_per.quantity.value()),
+    b.quantity.value().over(b_per.quantity.value()),
+  )
+  (x_size, y_size) = (a_portion.quantity.value(), b_portion.quantity.value())
+  if a.unit == b.unit {
+    products_are_equal(x, y, x_size, y_size)
+  } else if unit_weight(a.unit) is some(x_weight) and unit_weight(b.unit) is some(y_weight) {
+    products_are_equal(x.times(x_weight), y.times(y_weight), x_size, y_size)
+    regroup(a.quantity.value(), a_per.quantity.value(), x_size, x_weight)
+    regroup(b.quantity.value(), b_per.quantity.value(), y_size, y_weight)
+  }
+}
+
+// Two ways to write one quantity are both refused, or both get the same values.
+pub proof fn same_quantity_has_same_label(nutrient: Nutrient, a: Amount, b: Amount) {
+  require are_same(a, b)
+
+  claim nutrient.covers(a) == nutrient.covers(b)
+  claim every first: Declaration {
+    every second: Declaration {
+      if nutrient.gives(a, first) and nutrient.gives(b, second) { first == second }
+    }
+  }
+
+  converts_alike(a.quantity.value(), a.unit, b.quantity.value(), b.unit, nutrient.unit)
+  if converted_value(a.quantity.value(), a.unit, nutrient.unit) is some(x)
+      and converted_value(b.quantity.value(), b.unit, nutrient.unit) is some(y) {
+    scale_is_alike(nutrient.amounts, x, y)
+    if nutrient.daily_value is some(daily) { percents_are_alike(daily, x, y) }
+  }
+}
+
+proof fn products_are_equal(a: Ratio, b: Ratio, c: Ratio, d: Ratio) {
+  require a.equals(b), c.equals(d)
+
+  claim a.times(c).equals(b.times(d))
+}
+
+proof fn regroup(amount: Ratio, per: Ratio, size: Ratio, weight: Ratio) {
+  claim amount.over(per).times(weight).times(size) == amount.times(size).over(per).times(weight)
+}
+
+spec fn are_equal(a: Ratio, b: Ratio) -> Bool {
+  a.top >= 0 and a.bottom > 0 and b.bottom > 0 and a.equals(b)
+}
+
+proof fn converts_alike(a: Ratio, a_unit: [u8], b: Ratio, b_unit: [u8], unit: [u8]) {
+  require a.top >= 0, a.bottom > 0, b.bottom > 0, is_same_quantity(a, a_unit, b, b_unit)
+
+  claim match (converted_value(a, a_unit, unit), converted_value(b, b_unit, unit)) {
+    (some(x), some(y)) => are_equal(x, y)
+    (none, none) => true
+    else => false
+  }
+}
+
+spec fn treats_alike(scale: Scale, a: Ratio, b: Ratio) -> Bool {
+  scale.covers(a) == scale.covers(b) and every first: Figure {
+    every second: Figure {
+      if scale.gives(a, first) and scale.gives(b, second) { first == second }
+    }
+  }
+}
+
+proof fn percents_are_alike(daily: DailyValue, a: Ratio, b: Ratio) {
+  require are_equal(a, b)
+
+  claim every declared: Figure {
+    match (daily.exact_percent(a, declared), daily.exact_percent(b, declared)) {
+      (some(x), some(y)) => treats_alike(daily.percents, x, y)
+      (none, none) => true
+      else => false
+    }
+  } by {
+    if daily.exact_percent(a, declared) is some(x) and daily.exact_percent(b, declared) is some(y) {
+      scale_is_alike(daily.percents, x, y)
+    }
+  }
+}
+
+proof fn scale_is_alike(scale: Scale, a: Ratio, b: Ratio) {
+  require are_equal(a, b)
+
+  claim treats_alike(scale, a, b)
+
+  prove every row in scale.rows { row.range.covers(a) == row.range.covers(b) } by {
+    range_is_alike(row.range, a, b)
+  }
+
+  prove every row in scale.rows {
+    every first: Figure {
+      every second: Figure {
+        if row.rule.gives(a, first) and row.rule.gives(b, second) { first == second }
+      }
+    }
+  } by {
+    rule_is_alike(row.rule, a, b)
+  }
+
+  prove scale.rows.count(row => row.range.covers(a)) <= 1
+}
+
+proof fn range_is_alike(range: Range, a: Ratio, b: Ratio) {
+  require are_equal(a, b)
+
+  claim range.covers(a) == range.covers(b)
+
+  order_is_alike(a, b, range.low.at.value())
+  if range.high is some(high) { order_is_alike(a, b, high.at.value()) }
+}
+
+proof fn order_is_alike(a: Ratio, b: Ratio, other: Ratio) {
+  require are_equal(a, b)
+
+  claim a.is_below(other) == b.is_below(other) and other.is_below(a) == other.is_below(b)
+}
+
+proof fn rule_is_alike(rule: Rule, a: Ratio, b: Ratio) {
+  require are_equal(a, b)
+
+  claim every first: Figure {
+    every second: Figure {
+      if rule.gives(a, first) and rule.gives(b, second) { first == second }
+    }
+  } by {
+    if rule is :round(rounding, _) and first is :number(x, _) and second is :number(y, _) {
+      rounding_is_alike(rounding, a, b, x)
+      rounding_has_one_answer(rounding, b, x, y)
+    }
+  }
+}
+
+proof fn rounding_is_alike(rounding: Rounding, a: Ratio, b: Ratio, rounded: Numeral) {
+  require are_equal(a, b), rounding.gives(a, rounded)
+
+  claim rounding.gives(b, rounded)
+}
+
+proof fn rounding_has_one_answer(rounding: Rounding, a: Ratio, first: Numeral, second: Numeral) {
+  require a.bottom > 0, rounding.gives(a, first), rounding.gives(a, second)
+
+  claim first == second
+
+  first.digits.equals_by_value(second.digits)
+}
