@@ -82,6 +82,10 @@ An amount's row is also wrong if its `per` is invalid or its food has no portion
 portion lacks a rule, or is a volume while `per` is a weight, or the reverse. The message then names
 the first such portion.
 
+100,000 results with 20,000 portions take about a second. Nothing is rounded early, so very long
+numbers are slow. If thousands of portions are each 1.001 of the one before, their sizes have tens of
+thousands of digits, and results that are given per one of those can take minutes.
+
 ## The library
 
 In your own project, run `stet add PATH/TO/THIS/FOLDER labels/label_rounding`. The library reads no
@@ -180,23 +184,37 @@ They rely on what Stet's own libraries claim, including their definition of CSV.
 - A figure is printed as exactly its number, followed by its unit or %. It has all of its decimal
   places, or with `trim` no zero at their end. Wording is printed unchanged.
 - Looking up a version gives the one with that name. Declaring an amount fails when that version
-  lacks the nutrient, the unit, a range or a number for the wording that it needs, and never otherwise.
+  lacks the nutrient, a unit that the amount is in or converts to, a range or a number for the wording
+  that it needs, and never otherwise.
+- An amount in `g`, `mg`, `mcg` or `µg` is converted exactly to its nutrient's unit before a range is
+  picked. No other unit is converted.
+- A portions file gives one portion for each row that isn't blank, in order, with exactly the size
+  that the row says. It's refused if its CSV, its header or a row is wrong, and never otherwise.
+- A portion's amount is exactly amount × the portion's size ÷ per. A weight is never taken for a
+  volume, or the reverse.
+- Equal quantities of a nutrient get the same values, or are both refused, however their numbers and
+  convertible units are written. Results that are equal for each gram, or for each milliliter, give
+  equal quantities in equal portions.
 - A declared sheet has one row for each row of yours that isn't blank, in order, with the values for
   that row's own food, nutrient, amount and unit. Names and units match exactly, including their case.
 - A sheet is refused as a whole if its CSV or its header is wrong, or if any row that isn't blank has
   a cell too many or too few, has text under a blank heading directly after `amount`, has a food
   that's empty or only spaces, has no valid amount, lacks a rule or repeats a food's nutrient. It's
   never refused otherwise.
+- With portions, the output has each portion in order, and in it a row for each of its food's results,
+  in order, with the values for that portion's own exact amount. The sheet is refused for the reasons
+  above, if a `per` is invalid or a food has no portion, or if any one of a food's portions lacks a
+  rule or is a weight while `per` is a volume, or the reverse. It's never refused otherwise.
 - The command prints at most one sheet, and only that of the amounts that you named, by the version
-  that you named in the table file that you named. Apart from `--help`, it exits with 0 only after
-  writing it.
+  that you named in the table file that you named, for the portions in any file that you named. Apart
+  from `--help`, it exits with 0 only after writing it.
 
 The rest is only tested:
 
 - **Reading a table file.** No proof says that the rules in memory are the ones that you wrote, under
   the version and the nutrient that you wrote them for, or that a file is accepted just if it's valid.
-- **Errors.** That covers their words and line numbers, which wrong rows are listed, and which of
-  1, 2 and 3 the command exits with.
+- **Errors.** That covers their words and line numbers, which wrong rows are listed, which portion is
+  named, and which of 1, 2 and 3 the command exits with.
 - **The command line.** That covers which argument is which, and that the command does print a sheet
   when nothing is wrong.
 
@@ -204,5 +222,6 @@ A separate, slow model checks generated tables from their text to the printed sh
 amounts and percentages have up to four ranges, with gaps. It tries decimals and fractions on and
 beside each boundary and tie of the amounts, does the same for percentages on either basis, and tries
 sheets that mix foods, nutrients, units, extra columns and wrong rows. Its sweeps stop by 16 units or
-16%. A script runs the built command on a million rows, and on an amount with a million decimal
-places.
+16%. It also tries conversions between weights, and lab results for up to 12 rows of portions. Scripts
+run the built command on a million rows, on an amount with a million decimal places, and on 100,000
+lab results with 20,000 portions.

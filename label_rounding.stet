@@ -12,7 +12,6 @@ import ./src/portion_file
 import ./src/portion_rules
 import ./src/portions
 import ./src/problems
-import ./src/sameness  // It has only claims, which this import includes in the proof.
 import ./src/sheet_layout
 import ./src/sheet_rules
 import ./src/sheets

@@ -35,9 +35,7 @@ pub fn declare(version: Version, portions: Portions, sheet: Str) -> Text {
   for at, label in labels {
     invariant has_labels(version, portions.list, rows, at, output.rows())
 
-    spec before = output.rows()
     add_lines(edit output, label)
-    prove output.rows()[..before.size] == before and output.rows()[before.size..] == lines_of(label)
   }
 
   output.into_text()

@@ -2,6 +2,7 @@
 import ./exact { Fraction, Numeral, Ratio }
 import ./figures { Figure }
 import ./notation { converted_value }
+import ./sameness
 import ./scales { Scale }
 import ./sizes { Dimension, FoodSize }
 import ./units
@@ -144,6 +145,13 @@ pub proof fn same_amount_has_same_percent(nutrient: Nutrient, a: Amount, b: Amou
 
   claim if nutrient.declare(a) returns first and nutrient.declare(b) returns second {
     if first.amount == second.amount { first.percent == second.percent }
+  } by {
+    // Both percentages are what the scale makes of one number.
+    if nutrient.declare(a) returns one
+        and nutrient.daily_value is some(rules)
+        and rules.exact_percent(a.quantity.value(), one.amount) is some(percent) {
+      sameness.scale_is_alike(rules.percents, percent, percent)
+    }
   }
 }
 

@@ -1,6 +1,6 @@
 // Reads a CSV file of portions.
 import ./entries { Entries, Entry }
-import ./portion_rules { are_portions_of, are_right, is_right_after, portion_headings }
+import ./portion_rules { are_portions_of, are_right, portion_headings }
 import ./portions { Portion, Portions }
 import ./problems { Problem, Refused }
 import ./sheet_layout { Row, is_well_formed, lists, rows_of }

@@ -1,13 +1,11 @@
 // Proves that a label depends on a quantity, and not on how it's written. None of this is built.
-import ./exact { Fraction, Numeral, Ratio }
+import ./exact { Numeral, Ratio }
 import ./figures { Figure }
 import ./notation { converted_value, unit_weight }
 import ./nutrients { Amount, DailyValue, Declaration, Nutrient }
-import ./ranges { Range }
 import ./rounding { Rounding }
 import ./scales { Rule, Scale }
 import ./sizes { FoodSize }
-import ./units
 
 // Whether it's the same number of one unit, or the same number of micrograms.
 pub spec fn is_same_quantity(a: Ratio, a_unit: [u8], b: Ratio, b_unit: [u8]) -> Bool {
@@ -50,11 +48,19 @@ pub proof fn same_result_has_same_quantity(
   )
   (x_size, y_size) = (a_portion.quantity.value(), b_portion.quantity.value())
   if a.unit == b.unit {
+    // Equal amounts for each gram, times equal numbers of grams.
     products_are_equal(x, y, x_size, y_size)
   } else if unit_weight(a.unit) is some(x_weight) and unit_weight(b.unit) is some(y_weight) {
     products_are_equal(x.times(x_weight), y.times(y_weight), x_size, y_size)
     regroup(a.quantity.value(), a_per.quantity.value(), x_size, x_weight)
     regroup(b.quantity.value(), b_per.quantity.value(), y_size, y_weight)
+
+    // So the two portions have as many micrograms.
+    prove a.quantity.value()
+      .times(x_size)
+      .over(a_per.quantity.value())
+      .times(x_weight)
+      .equals(b.quantity.value().times(y_size).over(b_per.quantity.value()).times(y_weight))
   }
 }
 
@@ -87,7 +93,7 @@ proof fn regroup(amount: Ratio, per: Ratio, size: Ratio, weight: Ratio) {
   claim amount.over(per).times(weight).times(size) == amount.times(size).over(per).times(weight)
 }
 
-spec fn are_equal(a: Ratio, b: Ratio) -> Bool {
+pub spec fn are_equal(a: Ratio, b: Ratio) -> Bool {
   a.top >= 0 and a.bottom > 0 and b.bottom > 0 and a.equals(b)
 }
 
@@ -101,7 +107,7 @@ proof fn converts_alike(a: Ratio, a_unit: [u8], b: Ratio, b_unit: [u8], unit: [u
   }
 }
 
-spec fn treats_alike(scale: Scale, a: Ratio, b: Ratio) -> Bool {
+pub spec fn treats_alike(scale: Scale, a: Ratio, b: Ratio) -> Bool {
   scale.covers(a) == scale.covers(b) and every first: Figure {
     every second: Figure {
       if scale.gives(a, first) and scale.gives(b, second) { first == second }
@@ -125,14 +131,12 @@ proof fn percents_are_alike(daily: DailyValue, a: Ratio, b: Ratio) {
   }
 }
 
-proof fn scale_is_alike(scale: Scale, a: Ratio, b: Ratio) {
+pub proof fn scale_is_alike(scale: Scale, a: Ratio, b: Ratio) {
   require are_equal(a, b)
 
   claim treats_alike(scale, a, b)
 
-  prove every row in scale.rows { row.range.covers(a) == row.range.covers(b) } by {
-    range_is_alike(row.range, a, b)
-  }
+  prove every row in scale.rows { row.range.covers(a) == row.range.covers(b) }
 
   prove every row in scale.rows {
     every first: Figure {
@@ -147,21 +151,6 @@ proof fn scale_is_alike(scale: Scale, a: Ratio, b: Ratio) {
   prove scale.rows.count(row => row.range.covers(a)) <= 1
 }
 
-proof fn range_is_alike(range: Range, a: Ratio, b: Ratio) {
-  require are_equal(a, b)
-
-  claim range.covers(a) == range.covers(b)
-
-  order_is_alike(a, b, range.low.at.value())
-  if range.high is some(high) { order_is_alike(a, b, high.at.value()) }
-}
-
-proof fn order_is_alike(a: Ratio, b: Ratio, other: Ratio) {
-  require are_equal(a, b)
-
-  claim a.is_below(other) == b.is_below(other) and other.is_below(a) == other.is_below(b)
-}
-
 proof fn rule_is_alike(rule: Rule, a: Ratio, b: Ratio) {
   require are_equal(a, b)
 
@@ -171,16 +160,9 @@ proof fn rule_is_alike(rule: Rule, a: Ratio, b: Ratio) {
     }
   } by {
     if rule is :round(rounding, _) and first is :number(x, _) and second is :number(y, _) {
-      rounding_is_alike(rounding, a, b, x)
       rounding_has_one_answer(rounding, b, x, y)
     }
   }
-}
-
-proof fn rounding_is_alike(rounding: Rounding, a: Ratio, b: Ratio, rounded: Numeral) {
-  require are_equal(a, b), rounding.gives(a, rounded)
-
-  claim rounding.gives(b, rounded)
 }
 
 proof fn rounding_has_one_answer(rounding: Rounding, a: Ratio, first: Numeral, second: Numeral) {
