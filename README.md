@@ -110,7 +110,7 @@ line. label_rounding.stet lists all that's public.
 
 For lab results, `read_portions(text)` reads a portions file, and
 `declare_portions(version, portions, sheet)` declares a whole sheet. Both fail with `Refused`. For a
-single amount, read the two sizes and scale it:
+single amount, import `FoodSize` too, read the two sizes and scale it:
 
 ```stet
 portions = read_portions(io.read_text("portions.csv"))
@@ -190,6 +190,7 @@ They rely on what Stet's own libraries claim, including their definition of CSV.
   picked. No other unit is converted.
 - A portions file gives one portion for each row that isn't blank, in order, with exactly the size
   that the row says. It's refused if its CSV, its header or a row is wrong, and never otherwise.
+  That reducing a size to lowest terms keeps its value is checked on every call.
 - A portion's amount is exactly amount × the portion's size ÷ per. A weight is never taken for a
   volume, or the reverse.
 - Equal quantities of a nutrient get the same values, or are both refused, however their numbers and

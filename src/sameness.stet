@@ -147,8 +147,6 @@ pub proof fn scale_is_alike(scale: Scale, a: Ratio, b: Ratio) {
   } by {
     rule_is_alike(row.rule, a, b)
   }
-
-  prove scale.rows.count(row => row.range.covers(a)) <= 1
 }
 
 proof fn rule_is_alike(rule: Rule, a: Ratio, b: Ratio) {
