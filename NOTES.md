@@ -1,5 +1,14 @@
 # Notes
 
+## Open questions
+- What should a result such as `<0.6` print, if the amounts below it don't all get the same label? The
+  ticket doesn't say. Any one label would be a guess, so by rule 5 the row is wrong. That includes two
+  cases that you may want a rule for in the table format:
+  - Only the percentage differs. With `fixed 0` below 0.5 g and the exact basis of 78 g, `<0.5` g is
+    0 g, but may be 0% or 1%. The ticket's `<0.5` example prints if its percentage is settled too.
+  - Only an amount of exactly 0 differs. The food may have none, so a range that starts at 0 with
+    `up to 0.1` takes no limit at all, and nor does a table whose first range is `above 0`.
+
 ## Rules that must always hold
 1. My amount gets the rule of the one range that it's in before any rounding, however close it is to
    a boundary.
@@ -15,6 +24,9 @@
    rounded figures.
 10. The same quantity gets the same label, whichever of the convertible units and sizes I write it in.
 11. A weight is never taken for a volume, or the reverse.
+12. A result below a limit is labeled by my tables alone, as any other amount is. So it gets a label
+    only if every amount from 0 up to the limit, but not the limit itself, would get that same label.
+13. A sheet with no such result gets the same output as it did before they were accepted.
 
 ## Other rules
 - SPEC.md's "stays under it" is about which range applies. With steps of 0.5 below 5 g, 4.9 g gets
@@ -28,6 +40,11 @@
   even `kg`, has to be its nutrient's own. A reference is never converted, even from `µg` to `mcg`.
 - A number has no sign, exponent or thousands separator, and its decimal mark is a point. A table's
   numbers may not be fractions.
+- The spaces after a result's `<` are ordinary ones, and not tabs or no-break spaces.
+- Two labels are the same if their amounts and their percentages print the same. So a limit may reach
+  over several ranges, but `0 g` and `0.0 g` differ.
+- If a limit has no one label, the message gives the first trouble that's met going up from 0: a missing
+  rule, or a second label, which is shown beside the label for 0.
 - One mistake anywhere in a table file refuses the whole file, even if it's in another version. Only
   the first is reported. A repeated version, nutrient or reference line is a mistake.
 - A table file's lines end in LF or CR LF. Any other line break, such as a lone CR, is a mistake, even
