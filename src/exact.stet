@@ -144,6 +144,8 @@ pub fn Fraction.percent_of(self, whole: Fraction) -> Fraction {
   Fraction { ..self, numerator: @numerator.mul(Nat.from_u64(100)) }.divided_by(whole)
 }
 
+pub fn Fraction.is_below(self, other: Fraction) -> Bool { @compare(other) < 0 }
+
 // Returns -1, 0 or 1, as this number is less than, equal to or greater than `other`.
 pub fn Fraction.compare(self, other: Fraction) -> Int {
   claim (result < 0) == @value().is_below(other.value())

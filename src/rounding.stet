@@ -43,6 +43,14 @@ pub fn Rounding.apply(self, exact: Fraction) -> Numeral {
   Numeral { digits: count.mul(@step.digits), places: @step.places }
 }
 
+// Returns the first multiple of half a step that's above `number`. Whatever the direction, the
+// numbers between two of those all round alike.
+pub fn Rounding.next_half_step(self, number: Fraction) -> Fraction {
+  half_step = @step.fraction().divided_by(Fraction.whole(2))
+  count = whole_number(number.divided_by(half_step), :down).add(Nat.from_u64(1))
+  Fraction { ..half_step, numerator: count.mul(half_step.numerator) }
+}
+
 // A food with more of a nutrient never shows less of it by the same rule.
 pub proof fn more_never_rounds_to_less(rounding: Rounding, less: Fraction, more: Fraction) {
   require not more.value().is_below(less.value())

@@ -57,6 +57,26 @@ pub fn Scale.figure_for(self, exact: Fraction) -> Figure? {
   row.rule.apply(exact)
 }
 
+// Returns a number above `start` and no higher than `end`. The numbers between `start` and that one
+// all get one figure, or all have none. The two ends themselves may not.
+pub fn Scale.steady_until(self, start: Fraction, end: Fraction) -> Fraction {
+  var until = end
+  for row in @rows {
+    if row.next_change(start) is some(change) and change.is_below(until) { until = change }
+  }
+
+  until
+}
+
+// Returns the first number above `start` at which the row may begin, end or give another figure.
+fn Row.next_change(self, start: Fraction) -> Fraction? {
+  if start.is_below(@range.low.at) { return @range.low.at }
+  if @range.high is some(high) and not start.is_below(high.at) { return none }
+  :round(rounding, _) = @rule else return @range.high?.at
+  half_step = rounding.next_half_step(start)
+  if @range.high is some(high) and high.at.is_below(half_step) { high.at } else { half_step }
+}
+
 fn Rule.apply(self, exact: Fraction) -> Figure {
   claim @gives(exact.value(), result)
 

@@ -30,6 +30,25 @@ test "a number in no range has no figure" {
   expect Scale.new().figure_for(fraction("0")) is none
 }
 
+test "a steady stretch stops at the next boundary or half step, or else at its end" {
+  (start, end, until) = each(
+    ("0", "0.3", "0.3"),
+    ("0", "9", "0.5"),
+    ("0.5", "9", "1"),
+    ("1", "9", "1.25"),
+    ("1.25", "9", "1.5"),
+    ("4/3", "1.4", "1.4"),
+    ("50", "900", "60"),
+    ("100", "900", "900"),
+  )
+  expect sample().steady_until(fraction(start), fraction(end)).compare(fraction(until)) == 0
+}
+
+test "a steady stretch stops at a boundary that's between two half steps" {
+  scale = scale_of([row("0", "7", nearest("10"))])
+  expect scale.steady_until(fraction("5"), fraction("20")).compare(fraction("7")) == 0
+}
+
 test "an empty or overlapping range is refused" {
   var scale = sample()
   expect scale.add(row("55", "55", nearest("1"))) fails :empty_range
