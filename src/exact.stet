@@ -110,6 +110,13 @@ pub fn Fraction.divided_by(self, divisor: Fraction) -> Fraction {
   }
 }
 
+pub fn Fraction.halfway_to(self, other: Fraction) -> Fraction {
+  Fraction {
+    numerator: @numerator.mul(other.denominator).add(other.numerator.mul(@denominator)),
+    denominator: @denominator.mul(other.denominator).mul(Nat.from_u64(2)),
+  }
+}
+
 // Finding a common divisor takes quadratic time, so it only pays for numbers up to about this long.
 const max_bits_to_simplify = 512
 

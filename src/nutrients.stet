@@ -17,8 +17,9 @@ pub type Basis = exact | declared
 pub data DailyValue { reference: Numeral, basis: Basis, percents: Scale }
   where not reference.digits.is_zero()
 
-// An exact amount of a nutrient.
-pub data Amount { quantity: Fraction, unit: Text }
+// An exact amount of a nutrient. If it `is_limit`, the food has less than that, and perhaps none.
+pub data Amount { quantity: Fraction, unit: Text, is_limit: Bool = false }
+  where not (is_limit and quantity.numerator.is_zero())
 
 pub data Declaration { amount: Figure, unit: Text, percent: Figure? }
 
@@ -28,6 +29,7 @@ pub type MissingRule =
   | for_amount
   | for_wording
   | for_percent
+  | for_limit(label_for_zero: Text, other_label: Text)
 
 pub MissingRule is Shown {
   fn text(self) -> Text {
@@ -38,6 +40,8 @@ pub MissingRule is Shown {
       :for_wording =>
         "the percentage is based on the declared amount, but its wording has no number"
       :for_percent => "no range covers the percentage"
+      :for_limit(label_for_zero, other_label) =>
+        "amounts below the limit get different labels, such as {label_for_zero} and {other_label}"
     }
   }
 }
@@ -64,7 +68,8 @@ pub fn Amount.in_portion(self, per: FoodSize, portion: FoodSize) -> Amount fails
     fail MixedSizes { per: per.dimension, portion: portion.dimension }
   }
 
-  Amount { quantity: @quantity.times(portion.quantity).divided_by(per.quantity), unit: @unit }
+  quantity = @quantity.times(portion.quantity).divided_by(per.quantity)
+  Amount { quantity, unit: @unit, is_limit: @is_limit }
 }
 
 pub fn Declaration.amount_text(self) -> Text {
@@ -81,6 +86,16 @@ pub fn Declaration.percent_text(self) -> Text? {
   }
 
   @percent?.text("%")
+}
+
+// Different figures may print the same, as those of `fixed 0` and `down to 1.0 trim` do.
+fn Declaration.prints_like(self, other: Declaration) -> Bool {
+  self == other
+    or (@amount_text() == other.amount_text() and @percent_text() == other.percent_text())
+}
+
+fn Declaration.summary(self) -> Text {
+  if @percent_text() is some(percent) { "{@amount_text()} ({percent})" } else { @amount_text() }
 }
 
 // The unrounded percentage, or none if its basis is wording that counts as no number.
@@ -127,16 +142,51 @@ pub fn Nutrient.declare(self, amount: Amount) -> Declaration {
   }
 
   // The usual case needs no copy of the quantity.
-  if amount.unit == @unit { return @values_for(amount.quantity) }
+  if amount.unit == @unit { return @values_of(amount.quantity, amount.is_limit) }
   exact = units.convert(amount.quantity, amount.unit, @unit) else fail MissingRule.for_unit(@unit)
-  @values_for(exact)
+  @values_of(exact, amount.is_limit)
 }
 
-// `exact` is in the nutrient's own unit.
+// Here and below, numbers are in the nutrient's own unit.
+fn Nutrient.values_of(self, quantity: Fraction, is_limit: Bool) -> Declaration {
+  if is_limit { @values_below(quantity) } else { @values_for(quantity) }
+}
+
 fn Nutrient.values_for(self, exact: Fraction) -> Declaration {
   declared = @amounts.figure_for(exact) else fail MissingRule.for_amount
   percent = @daily_value?.percent_figure(exact, declared)
   Declaration { amount: declared, unit: @unit, percent }
+}
+
+// Returns the label that every amount below the limit gets. If they don't share one, any choice
+// would be a guess. It tries each place where a label may change, and one amount between each two.
+fn Nutrient.values_below(self, limit: Fraction) -> Declaration {
+  var start = Fraction.zero()
+  values = @values_for(start)
+  loop {
+    end = @steady_until(start, limit)
+    @check_label(start.halfway_to(end), values)
+    if not end.is_below(limit) { return values }
+    @check_label(end, values)
+    start = end
+  }
+}
+
+fn Nutrient.check_label(self, exact: Fraction, expected: Declaration) {
+  values = @values_for(exact)
+  if not values.prints_like(expected) {
+    fail MissingRule.for_limit(expected.summary(), values.summary())
+  }
+}
+
+// As Scale.steady_until, but for both figures of a label.
+fn Nutrient.steady_until(self, start: Fraction, end: Fraction) -> Fraction {
+  until = @amounts.steady_until(start, end)
+  daily = @daily_value else return until
+  if daily.basis == :declared { return until }
+  reference = daily.reference.fraction()
+  percent = daily.percents.steady_until(start.percent_of(reference), until.percent_of(reference))
+  percent.times(reference).divided_by(Fraction.whole(100))
 }
 
 // On the declared basis, two labels that show the same amount never disagree on its percentage.
