@@ -86,6 +86,30 @@ the first such portion.
 numbers are slow. If thousands of portions are each 1.001 of the one before, their sizes have tens of
 thousands of digits, and results that are given per one of those can take minutes.
 
+## Results below a limit
+
+If a lab finds too little to measure, give its result as it comes, with or without `--portions`:
+
+    food,nutrient,amount,unit
+    tea,fat,<0.1,g
+    tea,sugars,< 1/4,g
+
+By version 2020 of examples/tables.txt, that prints
+
+    food,nutrient,declared,percent
+    tea,fat,0 g,0%
+    tea,sugars,trace,
+
+A limit is `<`, any spaces and a number above 0. It says that the food has less than that, and perhaps
+none, and it's converted and scaled to each portion as any amount is. `<0`, `<=1`, `>1`, `ND` and
+`trace` aren't amounts, and `per`, a portion's size and a table's numbers can't have a `<`.
+
+The row gets the label that your table gives to every amount below the limit, including 0. **If those
+amounts don't all print the same, or one of them lacks a rule, the row is wrong,** since any label would
+be a guess. So with `below 0.5 -> fixed 0` and steps of 0.5 after it, `<0.5` g is 0 g, but `<0.6` g is
+refused. The percentage has to be settled too. On the exact basis of 78 g, `<0.5` g is refused, as it
+may be 0% or 1%. A limit that suits a serving may be too high for a box.
+
 ## The library
 
 In your own project, run `stet add PATH/TO/THIS/FOLDER labels/label_rounding`. The library reads no
@@ -121,6 +145,16 @@ values = rules.version("2020").declare("fat", amount.in_portion(per, box))  // 3
 ```
 
 `in_portion` fails with `MixedSizes` if one size is a weight and the other is a volume.
+
+`Amount.read` takes an amount or a limit as a sheet has it, and returns none for other text. A limit
+can also be built as `Amount { quantity, unit, is_limit: true }`, which panics if the quantity is 0.
+
+```stet
+result = Amount.read("<0.1", "g") else panic("that's a limit")
+values = rules.version("2020").declare("fat", result)  // 0 g and 0%
+```
+
+If the amounts below a limit get different labels, `declare` fails with `MissingRule.for_limit`.
 
 ## The table format
 

@@ -31,6 +31,20 @@ test "the lab results that README.md shows" {
   expect values.amount_text() == "3 g" and values.percent_text() == "4%"
 }
 
+test "the results below a limit that README.md shows" {
+  rules = read_tables(sample)
+  sheet = "food,nutrient,amount,unit\ntea,fat,<0.1,g\ntea,sugars,< 1/4,g\n"
+  expect declare_sheet(rules.version("2020"), sheet)
+    == "food,nutrient,declared,percent\ntea,fat,0 g,0%\ntea,sugars,trace,\n"
+
+  result = Amount.read("<0.1", "g") else panic("that's a limit")
+  values = rules.version("2020").declare("fat", result)
+  expect values.amount_text() == "0 g" and values.percent_text() == "0%"
+
+  high = Amount.read("<0.5", "g") else panic("that's a limit")
+  expect rules.version("2020").declare("fat", high) fails :for_limit("0 g (0%)", "0 g (1%)")
+}
+
 fn refusal_text(rows: Str) -> Text {
   declare_sheet(read_tables(sample).version("2010"), "food,nutrient,amount,unit\n{rows}") catch e {
     "{e}"

@@ -17,6 +17,11 @@ test "only plain numbers are read" {
   expect Fraction.read(text) is none
 }
 
+test "a limit isn't a number, so a table or a size can't have one" {
+  expect Numeral.read("<1") is none
+  expect Fraction.read("<1") is none
+}
+
 test "a fraction needs two numbers, and a divisor above 0" {
   expect Fraction.read(each("1/", "/2", "1/0", "1/0.00", "1/2/3", "1 1/2")) is none
 }

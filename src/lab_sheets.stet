@@ -1,6 +1,5 @@
 // Turns a CSV sheet of lab results into the values to print for each portion.
 import ./entries { Entries, Entry }
-import ./exact { Fraction }
 import ./lab_rules {
   are_right, has_labels, is_label, is_line, lab_headings, per_in, quantity_in, suits_portions,
 }
@@ -121,8 +120,7 @@ fn add_to_labels(edit labels: List<Label>, version: Version, portions: Portions,
     and amount_in(row) == number
     and unit_in(row) == unit
     and per_in(row) == per_text
-  quantity = Fraction.read(number) else fail BadEntry.not_a_number(number)
-  amount = Amount { quantity, unit }
+  amount = Amount.read(number, unit) else fail BadEntry.not_a_number(number)
   positions = portions.positions_of(food) else fail BadEntry.no_portion(food)
   per = portions.read_size(food, per_text) else fail BadEntry.not_a_size(per_text)
   for count, at in positions {

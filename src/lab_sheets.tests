@@ -103,3 +103,10 @@ test "the first portion that lacks a rule is named" {
   expect problems(milk, "{header}milk,vitamin D,1.25,mcg,100 ml\n")
     == [`line 2: vitamin D: no range covers the amount (portion "churn")`]
 }
+
+test "a limit that suits a serving may be too high for a box" {
+  expect problems(bar, "{header}bar,fat,<0.5,g,100 g\n") == [
+    "line 2: fat: amounts below the limit get different labels, "
+      + `such as 0 g (0%) and 0.5 g (1%) (portion "box")`,
+  ]
+}

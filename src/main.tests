@@ -167,6 +167,76 @@ test "a wrong lab result means no label at all" with scenarios {
   })
 }
 
+const limit_tables = """
+  {lab_tables}
+    nutrient "fiber" in g
+      amount below 1 -> say "less than 1 g" counts as 1
+      amount from 1 -> nearest 1 ties up
+      reference 28 g basis declared
+      percent any -> nearest 1 ties up
+  """
+
+fn run_limits(rows: Str) -> CommandResult {
+  write_file("lab", limit_tables)
+  run_command("lab 1", input: "food,nutrient,amount,unit\n{rows}")
+}
+
+test "a result below a limit gets what the table gives for so small an amount" with scenarios {
+  with_tool(() => {
+    expect run_limits("juice,fat,<0.1,g\njuice,sodium,<1,mg\nbar,fat,2.3,g\n")
+      == printed("juice,fat,0 g,0%\njuice,sodium,0 mg,0%\nbar,fat,2.5 g,3%\n")
+    expect run_limits("tea,fat,<0.5,g\ntea,fiber,< 1/4,g\nmilk,fat,0.5,g\n")
+      == printed("tea,fat,0 g,0%\ntea,fiber,less than 1 g,4%\nmilk,fat,0.5 g,1%\n")
+    expect run_limits("tea,fat,<200,mg\ntea,sodium,<0.002,g\ntea,vitamin D,<0.01,\u{b5}g\n")
+      == printed("tea,fat,0 g,0%\ntea,sodium,0 mg,0%\ntea,vitamin D,0.0 mcg,\n")
+  })
+}
+
+test "a limit that's invalid or too high for one label means no label at all" with scenarios {
+  not_amount = "sodium: expected an amount such as 2.5 or 10/3, but found"
+  with_tool(() => {
+    expect run_limits("tea,fat,<0.1,g\ntea,sodium,<0,mg\n")
+      == refusal(1, ["standard input: line 3: {not_amount} \"<0\""])
+    expect run_limits("tea,fat,<0.1,g\ntea,fiber,<0.1,g\ntea,sodium,<=1,mg\n")
+      == refusal(1, ["standard input: line 4: {not_amount} \"<=1\""])
+    expect run_limits("tea,fat,<0.6,g\n") == refusal(1, [
+      "standard input: line 2: fat: amounts below the limit get different labels, "
+        + "such as 0 g (0%) and 0.5 g (1%)",
+    ])
+  })
+}
+
+fn run_limits_in_portions(rows: Str) -> CommandResult {
+  write_file("lab", limit_tables)
+  write_file(
+    "sizes",
+    "food,portion,size\nbar,serving,40 g\nbar,box,6 serving\njuice,glass,240 mL\n",
+  )
+  run_command("--portions sizes lab 1", input: "{lab_header}{rows}")
+}
+
+test "a limit is scaled to each portion, and per can't be one" with scenarios {
+  labels = """
+    food,portion,nutrient,declared,percent
+    bar,serving,fat,0 g,0%
+    bar,serving,sodium,140 mg,6%
+    bar,box,fat,0 g,0%
+    bar,box,sodium,860 mg,38%
+    juice,glass,sodium,0 mg,0%
+    juice,glass,fiber,less than 1 g,4%
+
+    """
+  rows = "bar,fat,<0.1,g,100 g\nbar,sodium,0.36,g,100 g\n"
+    + "juice,sodium,<10,mg,1 L\njuice,fiber,<0.2,g,100 mL\n"
+  with_tool(() => {
+    expect run_limits_in_portions(rows) == CommandResult { stdout: labels }
+    expect run_limits_in_portions("bar,fat,<0.1,g,100 g\nbar,sodium,1,mg,<100 g\n") == refusal(1, [
+      "standard input: line 3: sodium: expected per to be a size of this food, "
+        + `such as 100 g or 1 serving, but found "<100 g"`,
+    ])
+  })
+}
+
 test "wrong portions are listed under their file's name, and the amounts aren't read"
     with scenarios {
   refused = refusal(1, [

@@ -55,6 +55,14 @@ pub MixedSizes is Shown {
   }
 }
 
+// Reads a number such as 2.5 or 10/3, or a limit above 0 such as <0.1 or < 1/4.
+pub fn Amount.read(text: Str, unit: Str) -> Amount? {
+  rest = text.strip_prefix("<") else return Amount { quantity: try Fraction.read(text), unit }
+  limit = try Fraction.read(rest.trim_start_chars(" "))
+  if limit.numerator.is_zero() { return none }
+  Amount { quantity: limit, unit, is_limit: true }
+}
+
 // If `per` of a food has this amount, returns the exact amount that `portion` of it has.
 pub fn Amount.in_portion(self, per: FoodSize, portion: FoodSize) -> Amount fails MixedSizes {
   // A weight is never taken for a volume, or the reverse.

@@ -78,6 +78,37 @@ test "a weight is never taken for a volume, or the reverse" {
   expect grams("1").in_portion(volume, weight) fails MixedSizes { per: :volume, portion: :weight }
 }
 
+test "a limit is <, any ordinary spaces and a number above 0" {
+  number = each("0.25", ".25", "1/4")
+  expect Amount.read("<{each("", " ", "   ")}{number}", "g")
+    == Amount { ..grams(number), is_limit: true }
+  expect Amount.read(number, "g") == grams(number)
+}
+
+test "nothing else is a limit" {
+  text = each(
+    "<0",
+    "<0.00",
+    "<0/3",
+    "<",
+    "< ",
+    "<=1",
+    ">1",
+    "ND",
+    "trace",
+    "<<1",
+    "<-1",
+    "<1/0",
+    "1<",
+    "1/<4",
+    "<\t1",
+    "<\u{a0}1",
+    "<1 g",
+    "\u{ff1c}1",
+  )
+  expect Amount.read(text, "g") is none
+}
+
 // Declares a result below `limit` grams, by these lines of a table. Returns any error's text.
 fn below(limit: Str, amounts: [Str], reference: Str = "none", percents: [Str] = []) -> Text {
   lines = amounts.map(line => "amount {line}") + percents.map(line => "percent {line}")

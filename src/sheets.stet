@@ -1,6 +1,5 @@
 // Turns a CSV sheet of exact amounts into a sheet of the values to print.
 import ./entries { Entries, Entry }
-import ./exact { Fraction }
 import ./notation { amount_value }
 import ./nutrients { Amount }
 import ./problems { BadEntry, Problem, Refused }
@@ -71,8 +70,7 @@ fn declared_row(version: Version, entry: Entry) -> List<Text> {
   }
 
   [food, nutrient, number, unit] = entry.cells else panic("an entry has a cell for each column")
-  quantity = Fraction.read(number) else fail BadEntry.not_a_number(number)
-  amount = Amount { quantity, unit }
+  amount = Amount.read(number, unit) else fail BadEntry.not_a_number(number)
   proof sheet_rules.has_one_amount(entry.row(), amount.quantity.value(), amount)
   values = version.declare(nutrient, amount)
   [food, nutrient, values.amount_text(), values.percent_text() else ""]

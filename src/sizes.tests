@@ -11,7 +11,7 @@ test "a size is read exactly, in grams or milliliters" {
 }
 
 test "a size needs a number above 0" {
-  expect FoodSize.read("{each("", "0", "0.00", "0/3", "1/0", "-1", "1,5", "1e3", "1 1/2")} g")
+  expect FoodSize.read("{each("", "0", "0.00", "0/3", "1/0", "-1", "1,5", "1e3", "1 1/2", "<1")} g")
     is none
 }
 
