@@ -224,6 +224,50 @@ test "each boundary and tie of a percentage matches the model" (
   }
 }
 
+// Returns the highest limit, in millionths of the unit, whose amounts all get one label. Each
+// boundary and tie is a multiple of `spacing`, so it tries all of those, and a number after each.
+fn ModelNutrient.highest_limit(self) -> Int {
+  spacing = if @is_exact { 25_000.gcd(@reference * 1875) } else { 25_000 }
+  label = @print(0, 1) else return 0
+  var at = 0
+  while @print(at, 10_000) == label and @print(at + 1, 10_000) == label { at += spacing }
+  at
+}
+
+fn expect_limits(nutrient: ModelNutrient, listed: Weight, given: Weight) {
+  tables = table_file.read("version a\n{nutrient.text(unit: listed.text)}")
+  highest = nutrient.highest_limit()
+  limits = on_and_beside(25_000, nutrient.amounts.fortieths_to_try()) + on_and_beside(highest, 2)
+  for millionths in limits.filter(limit => limit >= 0) {
+    amount = "<{grams_text(millionths * listed.micrograms)}/{given.micrograms}"
+    values = if 0 < millionths <= highest { nutrient.print(0, 1, listed.text) } else { none }
+    expect_fat(tables.version("a"), amount, values, given.text)
+  }
+}
+
+test "limits match the model" (nutrient: ModelNutrient, listed: Weight, given: Weight) {
+  expect_limits(nutrient, listed, given)
+}
+
+// These scales print nothing but 0 for a while, so that a limit often reaches over several ranges.
+fn ModelScale.flattened(self) -> ModelScale {
+  var scale = self
+  for edit band in scale.bands {
+    band.rule = match band.rule {
+      :rounds(rounds) => :rounds(Rounds { ..rounds, trims: true })
+      :missing => :missing
+      else => :zero
+    }
+  }
+
+  scale
+}
+
+test "limits over several ranges match the model" (nutrient: ModelNutrient) {
+  (amounts, percents) = (nutrient.amounts.flattened(), nutrient.percents.flattened())
+  expect_limits(ModelNutrient { ..nutrient, amounts, percents }, :gram, :gram)
+}
+
 // Sheets of several rows. Some of these names differ only in their case.
 table Food | cell: Str {
   bar      | "bar"
@@ -401,7 +445,15 @@ data ModelPortion { food: LabFood, name: PortionName, size: ModelSize }
 type ModelPortions = List<ModelPortion> where it.size <= 12
 
 // `fourths` is the amount, in fourths of a milligram, whichever unit it's written in.
-data LabRow { food: LabFood, name: LabNutrient, fourths: Halves, unit: Weight, per: ModelSize }
+data LabRow {
+  food: LabFood,
+  name: LabNutrient,
+  fourths: Halves,
+  is_limit: Bool,
+  unit: Weight,
+  per: ModelSize,
+}
+
 type LabNutrient = iron | zinc | salt
 
 // Grams or milliliters.
@@ -460,13 +512,16 @@ fn LabRow.print(self, nutrients: [ModelNutrient], portions: [ModelPortion], at: 
   (size, per) = (try portions[at].size.bulk(@food, portions), try @per.bulk(@food, portions))
   if size.is_volume != per.is_volume { return none }
   (top, bottom) = (@fourths * 25 * size.top * per.bottom, size.bottom * per.top)
-  values = try (try nutrients.get(Int(@name))).print(top, bottom, "mg")
+  nutrient = try nutrients.get(Int(@name))
+  if @is_limit and top * 10_000 > nutrient.highest_limit() * bottom { return none }
+  values = try nutrient.print(if @is_limit { 0 } else { top }, bottom, "mg")
   "{@food},{portions[at].name.text},{@name},{values}\n"
 }
 
 fn results_text(rows: [LabRow]) -> Text {
   lines = rows.map(row => {
-    amount = "{row.fourths * 250}/{row.unit.micrograms}"
+    sign = if row.is_limit { "<" } else { "" }
+    amount = "{sign}{row.fourths * 250}/{row.unit.micrograms}"
     "{row.per.text()},{row.food},{row.name},{amount},{row.unit.text}\n"
   })
 
@@ -478,6 +533,18 @@ test "each portion's label matches the model" (
   drawn: ModelPortions,
   rows: List<LabRow>,
 ) {
+  expect_labels(nutrients, drawn, rows.map(row => LabRow { ..row, is_limit: false }))
+}
+
+test "each portion's label matches the model when some results are limits" (
+  nutrients: [ModelNutrient; 2],
+  drawn: ModelPortions,
+  rows: List<LabRow>,
+) {
+  expect_labels(nutrients, drawn, rows)
+}
+
+fn expect_labels(nutrients: [ModelNutrient], drawn: [ModelPortion], rows: [LabRow]) {
   var portions = List<ModelPortion>()
   for portion in drawn {
     if portion.is_right(portions) { portions.push(portion) }

@@ -1,5 +1,6 @@
 #!/bin/sh
 # Runs the built program on a million rows, and on an amount with a million decimal places.
+# It does so for exact amounts, and then for limits.
 set -eu
 
 cat > tables <<'END'
@@ -23,6 +24,22 @@ awk 'BEGIN {
 nines=$(head -c 1000000 /dev/zero | tr '\0' 9)
 printf 'long,fat,2.4%s,g\n' "$nines" >> amounts
 echo 'long,fat,2 g,5%' >> expected
+
+"$PROGRAM" tables 1 amounts > out
+cmp expected out
+
+# The same sizes as limits. Below 0.25 g, the percentage is 0 too.
+awk 'BEGIN {
+  print "food,nutrient,amount,unit" > "amounts"
+  print "food,nutrient,declared,percent" > "expected"
+  for (n = 1; n <= 1000000; n++) {
+    printf "food %d,fat,<%d/4000,mg\n", n, n > "amounts"
+    printf "food %d,fat,0 g,0%%\n", n > "expected"
+  }
+}'
+
+printf 'long,fat,<0.24%s,g\n' "$nines" >> amounts
+echo 'long,fat,0 g,0%' >> expected
 
 "$PROGRAM" tables 1 amounts > out
 cmp expected out

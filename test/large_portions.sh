@@ -1,5 +1,5 @@
 #!/bin/sh
-# Runs the built program on 100,000 lab results and 20,000 portions, in two shapes.
+# Runs the built program on 100,000 lab results and 20,000 portions, in three shapes.
 set -eu
 
 awk 'BEGIN {
@@ -49,5 +49,18 @@ awk 'BEGIN {
     }
   }
   for (n = 0; n < 5; n++) printf "bar,n%d,%d,mg,1 p19999\n", n, n >> "results"
+}'
+check
+
+# Every result is a limit. The highest comes to 0.25 mg in the largest portion, which is just 0%.
+start
+awk 'BEGIN {
+  for (f = 0; f < 5000; f++) {
+    for (p = 1; p <= 4; p++) {
+      printf "food %d,p%d,%d g\n", f, p, 25 * p >> "portions"
+      for (n = 0; n < 20; n++) printf "food %d,p%d,n%d,0 mg,0%%\n", f, p, n >> "expected"
+    }
+    for (n = 0; n < 20; n++) printf "food %d,n%d,<%d/20,mcg,100 g\n", f, n, f + 1 >> "results"
+  }
 }'
 check
