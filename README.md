@@ -207,7 +207,8 @@ These are proved for every amount, every sheet and all tables, once the tables h
 memory. They cover the calls that return, and don't rule out a crash, such as running out of memory.
 They rely on what Stet's own libraries claim, including their definition of CSV.
 
-- An amount's text is read as exactly the number that it says, and any other text is refused.
+- An amount's text is read as exactly the number or the limit that it says, and any other text is
+  refused.
 - No number is in two ranges. An amount or a percentage gets the rule of the range that its unrounded
   value is in.
 - A rounded figure is the multiple of the step that its rule and its ties call for, measured from the
@@ -217,9 +218,12 @@ They rely on what Stet's own libraries claim, including their definition of CSV.
   number that it counts as.
 - A figure is printed as exactly its number, followed by its unit or %. It has all of its decimal
   places, or with `trim` no zero at their end. Wording is printed unchanged.
-- Looking up a version gives the one with that name. Declaring an amount fails when that version
+- Looking up a version gives the one with that name. Declaring an exact amount fails when that version
   lacks the nutrient, a unit that the amount is in or converts to, a range or a number for the wording
   that it needs, and never otherwise.
+- A limit gets the values for 0 if every amount below it can be declared and prints the same, with the
+  same percentage. Otherwise it's refused. So whatever the food really has below the limit, the label
+  is the one that its exact amount would get. A limit is converted and scaled as an amount is.
 - An amount in `g`, `mg`, `mcg` or `µg` is converted exactly to its nutrient's unit before a range is
   picked. No other unit is converted.
 - A portions file gives one portion for each row that isn't blank, in order, with exactly the size
@@ -229,17 +233,18 @@ They rely on what Stet's own libraries claim, including their definition of CSV.
   volume, or the reverse.
 - Equal quantities of a nutrient get the same values, or are both refused, however their numbers and
   convertible units are written. Results that are equal for each gram, or for each milliliter, give
-  equal quantities in equal portions.
+  equal quantities in equal portions. The same goes for equal limits.
 - A declared sheet has one row for each row of yours that isn't blank, in order, with the values for
   that row's own food, nutrient, amount and unit. Names and units match exactly, including their case.
 - A sheet is refused as a whole if its CSV or its header is wrong, or if any row that isn't blank has
   a cell too many or too few, has text under a blank heading directly after `amount`, has a food
-  that's empty or only spaces, has no valid amount, lacks a rule or repeats a food's nutrient. It's
-  never refused otherwise.
+  that's empty or only spaces, has no valid amount or limit, lacks a rule, has a limit with no one
+  label or repeats a food's nutrient. It's never refused otherwise.
 - With portions, the output has each portion in order, and in it a row for each of its food's results,
-  in order, with the values for that portion's own exact amount. The sheet is refused for the reasons
-  above, if a `per` is invalid or a food has no portion, or if any one of a food's portions lacks a
-  rule or is a weight while `per` is a volume, or the reverse. It's never refused otherwise.
+  in order, with the values for that portion's own exact amount or limit. The sheet is refused for the
+  reasons above, if a `per` is invalid or a food has no portion, or if any one of a food's portions
+  lacks a rule, has a limit with no one label or is a weight while `per` is a volume, or the reverse.
+  It's never refused otherwise.
 - The command prints at most one sheet, and only that of the amounts that you named, by the version
   that you named in the table file that you named, for the portions in any file that you named. Apart
   from `--help`, it exits with 0 only after writing it.
@@ -249,7 +254,9 @@ The rest is only tested:
 - **Reading a table file.** No proof says that the rules in memory are the ones that you wrote, under
   the version and the nutrient that you wrote them for, or that a file is accepted just if it's valid.
 - **Errors.** That covers their words and line numbers, which wrong rows are listed, which portion is
-  named, and which of 1, 2 and 3 the command exits with.
+  named, which two labels are shown for a limit, and which of 1, 2 and 3 the command exits with.
+- **That a limit is settled quickly.** No proof says that the search below a limit ends. A test tries
+  one with 100 digits.
 - **The command line.** That covers which argument is which, and that the command does print a sheet
   when nothing is wrong.
 
@@ -257,6 +264,7 @@ A separate, slow model checks generated tables from their text to the printed sh
 amounts and percentages have up to four ranges, with gaps. It tries decimals and fractions on and
 beside each boundary and tie of the amounts, does the same for percentages on either basis, and tries
 sheets that mix foods, nutrients, units, extra columns and wrong rows. Its sweeps stop by 16 units or
-16%. It also tries conversions between weights, and lab results for up to 12 rows of portions. Scripts
-run the built command on a million rows, on an amount with a million decimal places, and on 100,000
-lab results with 20,000 portions.
+16%. It also tries conversions between weights, limits on and beside the highest that has one label,
+and lab results for up to 12 rows of portions. Scripts run the built command on a million rows, on an
+amount with a million decimal places, and on 100,000 lab results with 20,000 portions, each as exact
+amounts and as limits.

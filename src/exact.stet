@@ -23,6 +23,11 @@ pub spec fn Fraction.value(self) -> Ratio {
 
 pub spec fn Ratio.is_below(self, other: Ratio) -> Bool { @top * other.bottom < other.top * @bottom }
 
+// Neither end counts.
+pub spec fn Ratio.is_between(self, low: Ratio, high: Ratio) -> Bool {
+  @bottom > 0 and low.is_below(self) and @is_below(high)
+}
+
 pub spec fn Ratio.equals(self, other: Ratio) -> Bool { @top * other.bottom == other.top * @bottom }
 
 pub spec fn Ratio.times(self, other: Ratio) -> Ratio {
@@ -111,6 +116,8 @@ pub fn Fraction.divided_by(self, divisor: Fraction) -> Fraction {
 }
 
 pub fn Fraction.halfway_to(self, other: Fraction) -> Fraction {
+  claim if @value().is_below(other.value()) { result.value().is_between(@value(), other.value()) }
+
   Fraction {
     numerator: @numerator.mul(other.denominator).add(other.numerator.mul(@denominator)),
     denominator: @denominator.mul(other.denominator).mul(Nat.from_u64(2)),
@@ -151,7 +158,11 @@ pub fn Fraction.percent_of(self, whole: Fraction) -> Fraction {
   Fraction { ..self, numerator: @numerator.mul(Nat.from_u64(100)) }.divided_by(whole)
 }
 
-pub fn Fraction.is_below(self, other: Fraction) -> Bool { @compare(other) < 0 }
+pub fn Fraction.is_below(self, other: Fraction) -> Bool {
+  claim result == @value().is_below(other.value())
+
+  @compare(other) < 0
+}
 
 // Returns -1, 0 or 1, as this number is less than, equal to or greater than `other`.
 pub fn Fraction.compare(self, other: Fraction) -> Int {

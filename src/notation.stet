@@ -33,6 +33,16 @@ pub spec fn amount_value(text: [u8]) -> Ratio? {
   Ratio { top: dividend.top * divisor.bottom, bottom: dividend.bottom * divisor.top }
 }
 
+// Whether an amount's cell says that the food has less than its number.
+pub spec fn is_limit_text(text: [u8]) -> Bool { text.size > 0 and text[0] == '<' }
+
+// The number of an amount, or of <, any spaces and an amount above 0. It's none for any other text.
+pub spec fn result_value(text: [u8]) -> Ratio? {
+  if not is_limit_text(text) { return amount_value(text) }
+  limit = try amount_value(text[1..].trim_start_chars(" "))
+  if limit.top > 0 { limit } else { none }
+}
+
 // How many micrograms a nutrient's unit is. It's none for a unit that's never converted.
 pub spec fn unit_weight(unit: [u8]) -> Ratio? {
   if unit == "g".bytes { return Ratio { top: 1000 * 1000, bottom: 1 } }

@@ -1,10 +1,11 @@
 // One nutrient's rules in one version, and the values that they declare for an amount.
 import ./exact { Fraction, Numeral, Ratio }
 import ./figures { Figure }
-import ./notation { converted_value }
+import ./notation { converted_value, is_limit_text, result_value }
 import ./sameness
 import ./scales { Scale }
 import ./sizes { Dimension, FoodSize }
+import ./steadiness
 import ./units
 
 // A nutrient with no `daily_value` has no percentage on the label.
@@ -57,6 +58,12 @@ pub MixedSizes is Shown {
 
 // Reads a number such as 2.5 or 10/3, or a limit above 0 such as <0.1 or < 1/4.
 pub fn Amount.read(text: Str, unit: Str) -> Amount? {
+  // A limit is never taken for an exact amount, or the reverse, and any other text is refused.
+  claim result?.quantity.value() == result_value(text)
+  claim if result is some(amount) {
+    amount.is_limit == is_limit_text(text) and amount.unit == unit
+  }
+
   rest = text.strip_prefix("<") else return Amount { quantity: try Fraction.read(text), unit }
   limit = try Fraction.read(rest.trim_start_chars(" "))
   if limit.numerator.is_zero() { return none }
@@ -69,7 +76,7 @@ pub fn Amount.in_portion(self, per: FoodSize, portion: FoodSize) -> Amount fails
   claim succeeds == (per.dimension == portion.dimension)
   claim if succeeds {
     scaled = @quantity.value().times(portion.quantity.value()).over(per.quantity.value())
-    result.quantity.value() == scaled and result.unit == @unit
+    result.quantity.value() == scaled and result.unit == @unit and result.is_limit == @is_limit
   }
 
   if per.dimension != portion.dimension {
@@ -96,8 +103,16 @@ pub fn Declaration.percent_text(self) -> Text? {
   @percent?.text("%")
 }
 
+pub spec fn Declaration.looks_like(self, other: Declaration) -> Bool {
+  opaque
+  self == other
+    or (@amount_text() == other.amount_text() and @percent_text() == other.percent_text())
+}
+
 // Different figures may print the same, as those of `fixed 0` and `down to 1.0 trim` do.
 fn Declaration.prints_like(self, other: Declaration) -> Bool {
+  claim result == @looks_like(other)
+
   self == other
     or (@amount_text() == other.amount_text() and @percent_text() == other.percent_text())
 }
@@ -121,6 +136,21 @@ pub spec fn DailyValue.exact_percent(self, exact: Ratio, declared: Figure) -> Ra
 // Whether these are the values that the rules give for the amount.
 pub spec fn Nutrient.gives(self, amount: Amount, values: Declaration) -> Bool {
   exact = converted_value(amount.quantity.value(), amount.unit, @unit) else return false
+  if amount.is_limit { @gives_below(exact, values) } else { @gives_for(exact, values) }
+}
+
+// Whether they're the values for none at all, and every amount below the limit prints as they do.
+pub spec fn Nutrient.gives_below(self, limit: Ratio, values: Declaration) -> Bool {
+  @gives_for(Ratio { top: 0, bottom: 1 }, values) and every exact: Ratio {
+    if exact.top >= 0 and exact.bottom > 0 and exact.is_below(limit) { @prints_as(exact, values) }
+  }
+}
+
+pub spec fn Nutrient.prints_as(self, exact: Ratio, values: Declaration) -> Bool {
+  any own: Declaration { @gives_for(exact, own) and own.looks_like(values) }
+}
+
+pub spec fn Nutrient.gives_for(self, exact: Ratio, values: Declaration) -> Bool {
   is_percent_right = match (@daily_value, values.percent) {
     (some(daily), some(figure)) => daily.exact_percent(exact, values.amount) is some(percent)
       and daily.percents.gives(percent, figure)
@@ -131,9 +161,14 @@ pub spec fn Nutrient.gives(self, amount: Amount, values: Declaration) -> Bool {
   values.unit == @unit and @amounts.gives(exact, values.amount) and is_percent_right
 }
 
-// Whether every rule that the amount needs is there.
+// Whether every rule that the amount needs is there, and a limit has one label.
 pub spec fn Nutrient.covers(self, amount: Amount) -> Bool {
   exact = units.convert(amount.quantity, amount.unit, @unit) else return false
+  if not amount.is_limit { return @has_rules_for(exact) }
+  any values: Declaration { @gives_below(exact.value(), values) }
+}
+
+pub spec fn Nutrient.has_rules_for(self, exact: Fraction) -> Bool {
   declared = @amounts.figure_for(exact) else return false
   daily = @daily_value else return true
   percent = daily.exact_percent(exact.value(), declared) else return false
@@ -157,10 +192,21 @@ pub fn Nutrient.declare(self, amount: Amount) -> Declaration {
 
 // Here and below, numbers are in the nutrient's own unit.
 fn Nutrient.values_of(self, quantity: Fraction, is_limit: Bool) -> Declaration {
+  proved require not is_limit or quantity.value().top > 0
+
   if is_limit { @values_below(quantity) } else { @values_for(quantity) }
 }
 
 fn Nutrient.values_for(self, exact: Fraction) -> Declaration {
+  claim succeeds == @has_rules_for(exact)
+  claim if succeeds { @gives_for(exact.value(), result) }
+
+  // The rules leave no choice.
+  claim every other: Declaration {
+    if @gives_for(exact.value(), other) { succeeds and other == result }
+  }
+
+  proof sameness.has_one_answer(self, exact)
   declared = @amounts.figure_for(exact) else fail MissingRule.for_amount
   percent = @daily_value?.percent_figure(exact, declared)
   Declaration { amount: declared, unit: @unit, percent }
@@ -169,11 +215,21 @@ fn Nutrient.values_for(self, exact: Fraction) -> Declaration {
 // Returns the label that every amount below the limit gets. If they don't share one, any choice
 // would be a guess. It tries each place where a label may change, and one amount between each two.
 fn Nutrient.values_below(self, limit: Fraction) -> Declaration {
+  proved require limit.value().top > 0
+  claim succeeds == any values: Declaration { @gives_below(limit.value(), values) }
+  claim if succeeds { @gives_below(limit.value(), result) }
+
   var start = Fraction.zero()
   values = @values_for(start)
   loop {
+    invariant start.value().is_below(limit.value())
+    invariant @gives_below(start.value(), values) and @prints_as(start.value(), values)
+
     end = @steady_until(start, limit)
-    @check_label(start.halfway_to(end), values)
+    middle = start.halfway_to(end)
+    prove middle.value().is_below(limit.value())
+    @check_label(middle, values)
+    proof steadiness.label_reaches(self, start.value(), middle.value(), end.value(), values)
     if not end.is_below(limit) { return values }
     @check_label(end, values)
     start = end
@@ -181,6 +237,8 @@ fn Nutrient.values_below(self, limit: Fraction) -> Declaration {
 }
 
 fn Nutrient.check_label(self, exact: Fraction, expected: Declaration) {
+  claim succeeds == @prints_as(exact.value(), expected)
+
   values = @values_for(exact)
   if not values.prints_like(expected) {
     fail MissingRule.for_limit(expected.summary(), values.summary())
@@ -189,12 +247,49 @@ fn Nutrient.check_label(self, exact: Fraction, expected: Declaration) {
 
 // As Scale.steady_until, but for both figures of a label.
 fn Nutrient.steady_until(self, start: Fraction, end: Fraction) -> Fraction {
+  proved require start.value().is_below(end.value())
+  claim start.value().is_below(result.value()) and not end.value().is_below(result.value())
+  claim steadiness.has_one_label(self, start.value(), result.value())
+
   until = @amounts.steady_until(start, end)
+  proof steadiness.amounts_decide(self, start.value(), until.value())
   daily = @daily_value else return until
   if daily.basis == :declared { return until }
   reference = daily.reference.fraction()
+  proof steadiness.percents_keep_order(daily, start.value(), until.value())
   percent = daily.percents.steady_until(start.percent_of(reference), until.percent_of(reference))
-  percent.times(reference).divided_by(Fraction.whole(100))
+  amount = percent.times(reference).divided_by(Fraction.whole(100))
+  proof steadiness.both_scales_decide(
+    self,
+    daily,
+    start.value(),
+    until.value(),
+    percent.value(),
+    amount.value(),
+  )
+  amount
+}
+
+// Whatever the food really has, a limit above that never gets it another label than its own.
+pub proof fn limit_hides_nothing(nutrient: Nutrient, limit: Amount, actual: Amount) {
+  require limit.is_limit, not actual.is_limit, actual.unit == limit.unit
+  require actual.quantity.value().is_below(limit.quantity.value())
+
+  claim if nutrient.declare(limit) returns shown {
+    nutrient.declare(actual) returns own
+      and own.amount_text() == shown.amount_text()
+      and own.percent_text() == shown.percent_text()
+  }
+
+  if nutrient.declare(limit) returns values
+      and units.convert(actual.quantity, actual.unit, nutrient.unit) is some(exact)
+      and units.convert(limit.quantity, limit.unit, nutrient.unit) is some(high) {
+    prove exact.value().is_below(high.value())
+    prove nutrient.prints_as(exact.value(), values)
+    sameness.has_one_answer(nutrient, exact)
+    prove nutrient.covers(actual)
+    if nutrient.declare(actual) returns real { prove real.looks_like(values) }
+  }
 }
 
 // On the declared basis, two labels that show the same amount never disagree on its percentage.

@@ -1,6 +1,7 @@
 // Rounding to a multiple of a step. This is the only place where a number loses precision.
 import big { Nat }
 import ./exact { Fraction, Numeral, Ratio }
+import ./steadiness
 
 // Where a number goes if it's halfway between two multiples. `even` picks the one that's an even
 // number of steps.
@@ -28,6 +29,19 @@ pub spec fn Rounding.gives(self, exact: Ratio, rounded: Numeral) -> Bool {
   rounded.places == @step.places and rounded.digits.value() % @step.digits.value() == 0 and is_close
 }
 
+// Whether all the numbers between `start` and `end` round alike.
+pub spec fn Rounding.is_steady(self, start: Ratio, end: Ratio) -> Bool {
+  every a: Ratio {
+    every b: Ratio {
+      every rounded: Numeral {
+        if a.is_between(start, end) and b.is_between(start, end) and @gives(a, rounded) {
+          @gives(b, rounded)
+        }
+      }
+    }
+  }
+}
+
 // Returns a multiple of the step, with as many decimal places as the step has.
 pub fn Rounding.apply(self, exact: Fraction) -> Numeral {
   claim @gives(exact.value(), result)
@@ -46,8 +60,12 @@ pub fn Rounding.apply(self, exact: Fraction) -> Numeral {
 // Returns the first multiple of half a step that's above `number`. Whatever the direction, the
 // numbers between two of those all round alike.
 pub fn Rounding.next_half_step(self, number: Fraction) -> Fraction {
+  claim number.value().is_below(result.value())
+  claim @is_steady(number.value(), result.value())
+
   half_step = @step.fraction().divided_by(Fraction.whole(2))
   count = whole_number(number.divided_by(half_step), :down).add(Nat.from_u64(1))
+  proof steadiness.half_step_is_steady(self, count.value() - 1, number.value())
   Fraction { ..half_step, numerator: count.mul(half_step.numerator) }
 }
 

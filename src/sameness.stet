@@ -1,5 +1,5 @@
 // Proves that a label depends on a quantity, and not on how it's written. None of this is built.
-import ./exact { Numeral, Ratio }
+import ./exact { Fraction, Numeral, Ratio }
 import ./figures { Figure }
 import ./notation { converted_value, unit_weight }
 import ./nutrients { Amount, DailyValue, Declaration, Nutrient }
@@ -17,6 +17,7 @@ pub spec fn is_same_quantity(a: Ratio, a_unit: [u8], b: Ratio, b_unit: [u8]) -> 
 
 pub spec fn are_same(a: Amount, b: Amount) -> Bool {
   is_same_quantity(a.quantity.value(), a.unit, b.quantity.value(), b.unit)
+    and a.is_limit == b.is_limit
 }
 
 // If two lab results give the same quantity for each gram or milliliter, they do for equal
@@ -29,7 +30,7 @@ pub proof fn same_result_has_same_quantity(
   b_per: FoodSize,
   b_portion: FoodSize,
 ) {
-  require a_portion.value().equals(b_portion.value())
+  require a_portion.value().equals(b_portion.value()), a.is_limit == b.is_limit
   require is_same_quantity(
     a.quantity.value().over(a_per.quantity.value()),
     a.unit,
@@ -78,8 +79,55 @@ pub proof fn same_quantity_has_same_label(nutrient: Nutrient, a: Amount, b: Amou
   converts_alike(a.quantity.value(), a.unit, b.quantity.value(), b.unit, nutrient.unit)
   if converted_value(a.quantity.value(), a.unit, nutrient.unit) is some(x)
       and converted_value(b.quantity.value(), b.unit, nutrient.unit) is some(y) {
-    scale_is_alike(nutrient.amounts, x, y)
-    if nutrient.daily_value is some(daily) { percents_are_alike(daily, x, y) }
+    if a.is_limit {
+      limits_are_alike(nutrient, x, y)
+    } else {
+      scale_is_alike(nutrient.amounts, x, y)
+      if nutrient.daily_value is some(daily) { percents_are_alike(daily, x, y) }
+    }
+  }
+}
+
+// An exact amount has values only if it has all of its rules, and then it has just one set.
+pub proof fn has_one_answer(nutrient: Nutrient, exact: Fraction) {
+  claim every values: Declaration {
+    if nutrient.gives_for(exact.value(), values) { nutrient.has_rules_for(exact) }
+  }
+
+  claim gives_at_most_one(nutrient, exact.value())
+
+  scale_is_alike(nutrient.amounts, exact.value(), exact.value())
+  values_are_unique(nutrient, exact.value())
+}
+
+pub spec fn gives_at_most_one(nutrient: Nutrient, exact: Ratio) -> Bool {
+  every first: Declaration {
+    every second: Declaration {
+      if nutrient.gives_for(exact, first) and nutrient.gives_for(exact, second) { first == second }
+    }
+  }
+}
+
+proof fn values_are_unique(nutrient: Nutrient, exact: Ratio) {
+  require exact.top >= 0, exact.bottom > 0
+
+  claim gives_at_most_one(nutrient, exact)
+
+  scale_is_alike(nutrient.amounts, exact, exact)
+  if nutrient.daily_value is some(daily) { percents_are_alike(daily, exact, exact) }
+}
+
+proof fn limits_are_alike(nutrient: Nutrient, a: Ratio, b: Ratio) {
+  require are_equal(a, b)
+
+  claim gives_at_most_one(nutrient, Ratio { top: 0, bottom: 1 })
+  claim every values: Declaration {
+    nutrient.gives_below(a, values) == nutrient.gives_below(b, values)
+  }
+
+  values_are_unique(nutrient, Ratio { top: 0, bottom: 1 })
+  prove every exact: Ratio {
+    if exact.bottom > 0 { exact.is_below(a) == exact.is_below(b) }
   }
 }
 

@@ -3,6 +3,7 @@ import ./exact { Fraction, Numeral, Ratio }
 import ./figures { Figure, Wording, Zeros }
 import ./ranges { Range }
 import ./rounding { Rounding }
+import ./steadiness
 
 pub type Rule = round(Rounding, Zeros) | fixed(Numeral) | say(Wording)
 
@@ -38,6 +39,23 @@ pub spec fn Scale.gives(self, exact: Ratio, figure: Figure) -> Bool {
   any row in @rows { row.range.covers(exact) and row.rule.gives(exact, figure) }
 }
 
+// Whether nothing about the row changes between `start` and `end`.
+pub spec fn Row.is_steady(self, start: Ratio, end: Ratio) -> Bool {
+  every a: Ratio {
+    every b: Ratio {
+      if a.is_between(start, end) and b.is_between(start, end) and @range.covers(a) {
+        @range.covers(b) and every figure: Figure {
+          if @rule.gives(a, figure) { @rule.gives(b, figure) }
+        }
+      }
+    }
+  }
+}
+
+pub spec fn Scale.is_steady(self, start: Ratio, end: Ratio) -> Bool {
+  every row in @rows { row.is_steady(start, end) }
+}
+
 pub fn Scale.new() -> Scale { Scale {} }
 
 pub fn Scale.add(edit self, take row: Row) {
@@ -60,8 +78,15 @@ pub fn Scale.figure_for(self, exact: Fraction) -> Figure? {
 // Returns a number above `start` and no higher than `end`. The numbers between `start` and that one
 // all get one figure, or all have none. The two ends themselves may not.
 pub fn Scale.steady_until(self, start: Fraction, end: Fraction) -> Fraction {
+  proved require start.value().is_below(end.value())
+  claim start.value().is_below(result.value()) and not end.value().is_below(result.value())
+  claim @is_steady(start.value(), result.value())
+
   var until = end
-  for row in @rows {
+  for at, row in @rows {
+    invariant start.value().is_below(until.value()) and not end.value().is_below(until.value())
+    invariant every done in @rows[..at] { done.is_steady(start.value(), until.value()) }
+
     if row.next_change(start) is some(change) and change.is_below(until) { until = change }
   }
 
@@ -70,6 +95,13 @@ pub fn Scale.steady_until(self, start: Fraction, end: Fraction) -> Fraction {
 
 // Returns the first number above `start` at which the row may begin, end or give another figure.
 fn Row.next_change(self, start: Fraction) -> Fraction? {
+  claim if result is some(change) { start.value().is_below(change.value()) }
+  claim every end: Ratio {
+    if end.bottom > 0 and not (result is some(change) and change.value().is_below(end)) {
+      @is_steady(start.value(), end)
+    }
+  }
+
   if start.is_below(@range.low.at) { return @range.low.at }
   if @range.high is some(high) and not start.is_below(high.at) { return none }
   :round(rounding, _) = @rule else return @range.high?.at

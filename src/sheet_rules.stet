@@ -1,6 +1,6 @@
 // What a version makes of a whole sheet, for claims. None of this is built.
 import ./exact { Ratio }
-import ./notation { amount_value }
+import ./notation { is_limit_text, result_value }
 import ./nutrients { Amount, Declaration }
 import ./sheet_layout { Row, is_well_formed, lists, rows_of, table_of }
 import ./tables { Version }
@@ -25,7 +25,7 @@ pub spec fn is_declared(version: Version, sheet: [u8], output: [u8]) -> Bool {
 
 pub spec fn are_right(version: Version, rows: [Row]) -> Bool {
   every at, row in rows {
-    has_rules_for(version, row, amount_value(amount_in(row)))
+    has_rules_for(version, row, result_value(amount_in(row)))
       and not lists(rows[..at], row.food(), row.name())
   }
 }
@@ -42,10 +42,11 @@ pub spec fn is_output_for(version: Version, row: Row, cells: [List<u8>]) -> Bool
   [food, nutrient, declared, percent] = cells else return false
   food == row.food()
     and nutrient == row.name()
-    and are_values_for(version, row, amount_value(amount_in(row)), declared, percent)
+    and are_values_for(version, row, result_value(amount_in(row)), declared, percent)
 }
 
 // Here and below, `quantity` is how much of the row's nutrient to declare, in the row's unit.
+// It's a limit if the row's amount is one.
 pub spec fn has_rules_for(version: Version, row: Row, quantity: Ratio?) -> Bool {
   opaque
   any name, rules in version.nutrients {
@@ -72,7 +73,9 @@ pub spec fn are_values_for(
 }
 
 pub spec fn is_amount_in(row: Row, quantity: Ratio?, amount: Amount) -> Bool {
-  quantity == amount.quantity.value() and amount.unit == unit_in(row)
+  quantity == amount.quantity.value()
+    and amount.unit == unit_in(row)
+    and amount.is_limit == is_limit_text(amount_in(row))
 }
 
 pub spec fn shows(declared: [u8], percent: [u8], values: Declaration) -> Bool {

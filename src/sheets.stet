@@ -1,6 +1,6 @@
 // Turns a CSV sheet of exact amounts into a sheet of the values to print.
 import ./entries { Entries, Entry }
-import ./notation { amount_value }
+import ./notation { result_value }
 import ./nutrients { Amount }
 import ./problems { BadEntry, Problem, Refused }
 import ./sheet_layout { Row, bytes_of, is_well_formed, lists, rows_of }
@@ -64,7 +64,7 @@ pub fn declare(version: Version, sheet: Str) -> Text {
 }
 
 fn declared_row(version: Version, entry: Entry) -> List<Text> {
-  claim succeeds == has_rules_for(version, entry.row(), amount_value(amount_in(entry.row())))
+  claim succeeds == has_rules_for(version, entry.row(), result_value(amount_in(entry.row())))
   claim if succeeds {
     result.size == 4 and is_output_for(version, entry.row(), bytes_of(result))
   }
