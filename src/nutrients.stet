@@ -223,11 +223,12 @@ fn Nutrient.values_below(self, limit: Fraction) -> Declaration {
   values = @values_for(start)
   loop {
     invariant start.value().is_below(limit.value())
+
+    // Every amount from 0 through `start` has this label.
     invariant @gives_below(start.value(), values) and @prints_as(start.value(), values)
 
     end = @steady_until(start, limit)
     middle = start.halfway_to(end)
-    prove middle.value().is_below(limit.value())
     @check_label(middle, values)
     proof steadiness.label_reaches(self, start.value(), middle.value(), end.value(), values)
     if not end.is_below(limit) { return values }

@@ -126,9 +126,6 @@ proof fn limits_are_alike(nutrient: Nutrient, a: Ratio, b: Ratio) {
   }
 
   values_are_unique(nutrient, Ratio { top: 0, bottom: 1 })
-  prove every exact: Ratio {
-    if exact.bottom > 0 { exact.is_below(a) == exact.is_below(b) }
-  }
 }
 
 proof fn products_are_equal(a: Ratio, b: Ratio, c: Ratio, d: Ratio) {

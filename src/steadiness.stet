@@ -51,22 +51,9 @@ proof fn count_decides(rounding: Rounding, count: Int, number: Ratio, rounded: N
 
   size = rounding.step.digits.value()
   if rounded.digits.value() % size == 0 {
-    steps = rounded.digits.value() / size
     (unit, twice) = (size * number.bottom, 2 * number.top * rounding.step.value().bottom)
-    prove rounded.digits.value() * number.bottom == steps * unit
     prove count * unit < twice < (count + 1) * unit
-    multiples_around(count, unit, twice, 2 * steps - 2)
-    multiples_around(count, unit, twice, 2 * steps - 1)
-    multiples_around(count, unit, twice, 2 * steps)
-    multiples_around(count, unit, twice, 2 * steps + 1)
-    multiples_around(count, unit, twice, 2 * steps + 2)
   }
-}
-
-proof fn multiples_around(count: Int, unit: Int, number: Int, other: Int) {
-  require unit > 0, count * unit < number < (count + 1) * unit
-
-  claim if other <= count { other * unit < number } else { number < other * unit }
 }
 
 // Whether the amounts between `start` and `end` all get the same values, or all have none.
@@ -100,17 +87,6 @@ spec fn percent_of(daily: DailyValue, amount: Ratio) -> Ratio {
   Ratio { top: 100 * amount.top * whole.bottom, bottom: amount.bottom * whole.top }
 }
 
-proof fn label_follows(nutrient: Nutrient, a: Ratio, b: Ratio) {
-  require follows(nutrient.amounts, a, b)
-  require if nutrient.daily_value is some(daily) and daily.basis == :exact {
-    follows(daily.percents, percent_of(daily, a), percent_of(daily, b))
-  }
-
-  claim every values: Declaration {
-    if nutrient.gives_for(a, values) { nutrient.gives_for(b, values) }
-  }
-}
-
 pub proof fn amounts_decide(nutrient: Nutrient, start: Ratio, end: Ratio) {
   require nutrient.amounts.is_steady(start, end)
 
@@ -140,7 +116,6 @@ pub proof fn both_scales_decide(
   claim start.is_below(end) and not until.is_below(end)
   claim has_one_label(nutrient, start, end)
 
-  compare_as_percents(daily, start, percent, end)
   compare_as_percents(daily, until, percent, end)
   prove every a: Ratio {
     if a.is_between(start, end) {
@@ -169,7 +144,6 @@ pub proof fn both_scales_decide(
       percent_of(daily, a),
       percent_of(daily, b),
     )
-    label_follows(nutrient, a, b)
   }
 }
 
@@ -189,21 +163,6 @@ proof fn equal_number_follows(scale: Scale, a: Ratio, b: Ratio) {
   claim follows(scale, a, b)
 
   prove every row in scale.rows { row.range.covers(a) == row.range.covers(b) }
-  prove every row in scale.rows {
-    every figure: Figure {
-      if row.rule.gives(a, figure) { row.rule.gives(b, figure) }
-    }
-  } by {
-    if row.rule is :round(rounding, _) and figure is :number(rounded, _) {
-      equal_number_rounds_alike(rounding, a, b, rounded)
-    }
-  }
-}
-
-proof fn equal_number_rounds_alike(rounding: Rounding, a: Ratio, b: Ratio, rounded: Numeral) {
-  require a.bottom > 0, b.bottom > 0, a.equals(b)
-
-  claim rounding.gives(a, rounded) == rounding.gives(b, rounded)
 }
 
 // An amount below `end` is below `start`, is equal to it, or has the same values as `middle`.
@@ -226,11 +185,7 @@ pub proof fn label_reaches(
   } by {
     equal_number_follows(nutrient.amounts, start, exact)
     if nutrient.daily_value is some(daily) {
-      percents_keep_order(daily, start, exact)
-      percents_keep_order(daily, exact, start)
       equal_number_follows(daily.percents, percent_of(daily, start), percent_of(daily, exact))
     }
-
-    label_follows(nutrient, start, exact)
   }
 }
