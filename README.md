@@ -203,51 +203,68 @@ other. `amount any -> say "less than 0.1 g"` prints that for 50 g. With `below 5
 
 ## What's proved, and what's tested
 
-These are proved for every amount, every sheet and all tables, once the tables have been read into
-memory. They cover the calls that return, and don't rule out a crash, such as running out of memory.
-They rely on what Stet's own libraries claim, including their definition of CSV.
+The rules below are proved for every amount, every sheet and all tables, with these limits:
+
+- They start from the tables in memory. Reading your table file is only tested.
+- They go by what each cell says, so they can't catch a slip that leaves a sheet valid. Examples are
+  `1,200` before a named column, a misspelled food in a portions file, and the size `1 1/2 cup`, which
+  means one `1/2 cup` if you have a portion of that name.
+- They don't rule out a crash, such as running out of memory.
+- They rely on what Stet's own libraries claim, including their definition of CSV.
+
+**One amount**
 
 - An amount's text is read as exactly the number or the limit that it says, and any other text is
   refused.
+- Looking up a version gives the one with that name.
+- An amount in `g`, `mg`, `mcg` or `µg` is converted exactly to its nutrient's unit, if that's also one
+  of these, before a range is picked. No other unit is converted.
 - No number is in two ranges. An amount or a percentage gets the rule of the range that its unrounded
   value is in.
-- A rounded figure is the multiple of the step that its rule and its ties call for, measured from the
-  exact value. One rounding rule never changes a multiple of its step, and never gives less for more.
-- A percentage comes from exactly 100 × the version's basis ÷ the reference amount. On the declared
-  basis, the same declared amount always gets the same percentage. For wording, that amount is the
-  number that it counts as.
+- A number is rounded once, from its exact value, to the multiple of the step that its rule and its
+  ties call for. One rounding rule never changes a multiple of its step, and never rounds a larger
+  number to a smaller figure.
+- Before it's rounded, a percentage is exactly 100 × the amount ÷ the reference. That amount is the
+  exact one or the declared one, as the version says. Declared wording stands for its `counts as`
+  number. So on the declared basis, the same declared amount of a nutrient gets the same percentage.
 - A figure is printed as exactly its number, followed by its unit or %. It has all of its decimal
   places, or with `trim` no zero at their end. Wording is printed unchanged.
-- Looking up a version gives the one with that name. Declaring an exact amount fails when that version
-  lacks the nutrient, a unit that the amount is in or converts to, a range or a number for the wording
-  that it needs, and never otherwise.
-- A limit gets the values for 0 if every amount below it can be declared and prints the same, with the
-  same percentage. Otherwise it's refused. So whatever the food really has below the limit, the label
-  is the one that its exact amount would get. A limit is converted and scaled as an amount is.
-- An amount in `g`, `mg`, `mcg` or `µg` is converted exactly to its nutrient's unit before a range is
-  picked. No other unit is converted.
+- An exact amount is refused if the version lacks its nutrient, its unit can't be converted, no range
+  covers it or its percentage, or its wording needs a `counts as` and has none. It's never refused
+  otherwise.
+- A limit is converted as an amount is. It's accepted if every amount below it, including 0, gets the
+  same label, and is refused otherwise. It gets that label, so whatever the food really has below the
+  limit, its exact amount would print the same, with the same percentage.
+- Equal amounts of a nutrient, such as 1/2 g and 500 mg, get the same values or are both refused. So do
+  equal limits.
+
+**Portions**
+
 - A portions file gives one portion for each row that isn't blank, in order, with exactly the size
-  that the row says. It's refused if its CSV, its header or a row is wrong, and never otherwise.
-  That reducing a size to lowest terms keeps its value is checked on every call.
-- A portion's amount is exactly amount × the portion's size ÷ per. A weight is never taken for a
-  volume, or the reverse.
-- Equal quantities of a nutrient get the same values, or are both refused, however their numbers and
-  convertible units are written. Results that are equal for each gram, or for each milliliter, give
-  equal quantities in equal portions. The same goes for equal limits.
-- A declared sheet has one row for each row of yours that isn't blank, in order, with the values for
-  that row's own food, nutrient, amount and unit. Names and units match exactly, including their case.
-- A sheet is refused as a whole if its CSV or its header is wrong, or if any row that isn't blank has
-  a cell too many or too few, has text under a blank heading directly after `amount`, has a food
-  that's empty or only spaces, has no valid amount or limit, lacks a rule, has a limit with no one
-  label or repeats a food's nutrient. It's never refused otherwise.
-- With portions, the output has each portion in order, and in it a row for each of its food's results,
-  in order, with the values for that portion's own exact amount or limit. The sheet is refused for the
-  reasons above, if a `per` is invalid or a food has no portion, or if any one of a food's portions
-  lacks a rule, has a limit with no one label or is a weight while `per` is a volume, or the reverse.
-  It's never refused otherwise.
-- The command prints at most one sheet, and only that of the amounts that you named, by the version
-  that you named in the table file that you named, for the portions in any file that you named. Apart
-  from `--help`, it exits with 0 only after writing it.
+  that the row says. One step, putting a size's fraction in lowest terms, is checked on every call
+  instead, and would stop the program if it went wrong.
+- A portions file is refused if its CSV, its header or a row is wrong, and never otherwise.
+- A portion's amount or limit is exactly amount × the portion's size ÷ per. A weight is never taken for
+  a volume, or the reverse.
+- Results that say the same, such as 1 g per 100 g and 10 g per 1 kg, give equal amounts in portions of
+  equal size. So do limits that say the same.
+
+**Sheets and the command**
+
+- The output has one row for each row of yours that isn't blank, in order, with the values for that
+  row's own food, nutrient, amount and unit. Names and units are case-sensitive.
+- With portions, the output has each portion in order. Each has a row for each of its food's results,
+  in order, with the values for that portion's own exact amount or limit.
+- A whole sheet is refused if its CSV or its header is wrong, or if a row that isn't blank has one of
+  these faults. It's never refused otherwise.
+  - It has too many or too few cells, or text under a blank heading directly after `amount`.
+  - Its food is empty or only spaces, or an earlier row has the same food and nutrient.
+  - Its amount or limit is refused, as above. With portions, that's judged for each of the food's
+    portions.
+  - With portions, its `per` is invalid, its food has no portion, or one of the food's portions is a
+    weight while `per` is a volume, or the reverse.
+- The command prints at most one sheet, and only from the tables, version, amounts and portions that
+  you named. Apart from `--help`, it exits with 0 only after writing that sheet.
 
 The rest is only tested:
 
