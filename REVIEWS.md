@@ -41,3 +41,47 @@ These were seen too, and the owner has already chosen to keep them:
 - Under `food,nutrient,unit,amount,note`, the row `soup,fat,g,1,200` prints 1 g.
 - A table is followed as written, so `amount any -> say "less than 0.1 g"` prints that for 50 g, and
   for `<50` g.
+
+## 2027-01-06, second review, at 1fe6f4d
+
+**No bug was found.** This review looked where the one above didn't.
+
+### What was tried
+The first three compared a separate reader and exact model with both the built and the released
+command, and found no difference.
+
+- 15,000 damaged copies of examples/tables.txt, with lines and words moved, lost, repeated or cut short.
+  They agreed on the line of the mistake in 12,902, and on 212,132 labels from the other 2,098.
+- 20,000 damaged sheets with stray quotes, commas, line breaks and invisible spaces. They agreed on the
+  lines listed for 16,424, and on the output of the other 3,576.
+- 24,000 portion labels whose amounts, sizes, steps and references sit around 2^64, 2^512 and other
+  such edges, with ties and large common factors. The unproved step to lowest terms never panicked.
+- The library, from a project of its own: odd single amounts, the text of its errors, scaling there and
+  back, and 16 tasks that share one set of tables.
+- `--portions` in each position, empty or twice (the last one is used), file names that aren't UTF-8,
+  closed standard streams, non-blocking pipes, and a slow reader of 50,000 errors, which lost none.
+- A million blank rows, an unclosed quote before a million rows, 2,000 versions, and 100,000 limits
+  against a step of 0.000000001 each took under 1 s. Two million portion labels took 3 s and 670 MB.
+
+### For the owner to decide
+The five questions above still stand. Each of these also follows the documented format, but could hurt
+a user. The worst is first. The tables are version 2020 of examples/tables.txt.
+
+1. **Should a quoted cell that holds what looks like a whole row be refused?** Two hand-typed ditto
+   marks are valid CSV for one cell, so this prints fat and sugars with exit code 0. The fiber, which is
+   3 g and 11%, is left out with no warning:
+
+       food,nutrient,amount,unit,note
+       bar,fat,2,g,"
+       bar,fiber,3,g,"
+       bar,sugars,4,g,
+
+   So is every row between an unclosed `"see lab` and a later note such as `pan 9"`. In the food column,
+   `",fiber,3,g` and then `",sugars,4,g` print the sugars for a food named `,fiber,3,g`. A sheet that's
+   saved by a spreadsheet escapes its quotes, and is safe.
+2. **Should a size such as `1 100 g` be refused?** This is the `1 1/2 cup` question again, with a
+   likelier portion. Take `bar,100 g,100 g` and `bar,tub,1 100 g`, and 10 g of fat per 100 g. The tub is
+   read as one of the portion `100 g`, and prints 10 g and 13%. If 1100 g was meant, it has 110 g and 141%.
+3. **Should a food that can't be seen count as missing?** A food that's only a direction mark (U+200E) or
+   a soft hyphen (U+00AD) is accepted, so its values seem to be printed for no food. Only spaces, including
+   zero-width ones, count as blank.
