@@ -129,12 +129,22 @@ test "a nutrient or a unit in another case is refused" with scenarios {
 
 const lab_header = "food,nutrient,amount,unit,per\n"
 
-test "with no portions, units are converted and per is ignored" with scenarios {
+test "with no portions, units are converted" with scenarios {
   with_tool(() => {
     write_file("lab", lab_tables)
-    rows = "bar,fat,499.99,mg,100 g\nbar,sodium,0.1375,g,anything\nbar,vitamin D,0.00245,mg,\n"
-    expect run_command("lab 1", input: "{lab_header}{rows}")
+    rows = "bar,fat,499.99,mg\nbar,sodium,0.1375,g\nbar,vitamin D,0.00245,mg\n"
+    expect run_command("lab 1", input: "food,nutrient,amount,unit\n{rows}")
       == printed("bar,fat,0 g,0%\nbar,sodium,140 mg,6%\nbar,vitamin D,2.5 mcg,\n")
+  })
+}
+
+test "with no portions, a per column means no label at all" with scenarios {
+  rows = "bar,fat,499.99,mg,100 g\nbar,sodium,0.1375,g,anything\nbar,vitamin D,0.00245,mg,\n"
+  sheet = each("food, Per ,nutrient,amount,unit\nbar,100 g,fat,12,g\n", "{lab_header}{rows}")
+  with_tool(() => {
+    write_file("lab", lab_tables)
+    expect run_command("lab 1", input: sheet)
+      == refusal(1, ["standard input: line 1: per needs portions, but none were given"])
   })
 }
 

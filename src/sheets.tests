@@ -69,6 +69,12 @@ test "a wrong header is reported at its own line, below any blank rows" {
     == ["line 2: {csv.ErrorKind.duplicate_column.message()}"]
 }
 
+test "a per column is refused at the header's line, whatever the rows hold" {
+  rows = each("", "bar,fat,12,g,100 g\n", "bar,fat,12,g,\n", "bar,salt,x,g,1 serving\n")
+  expect problems(",,\n\nfood,nutrient,amount,unit,{each("per", " PER ")}\n{rows}")
+    == ["line 3: per needs portions, but none were given"]
+}
+
 test "a quote that's out of place is refused, and ends the list of wrong rows" {
   expect problems("{header}a,salt,1,g\na, \"vitamin C\",1,mg\nb,salt,1,g\n") == [
     "line 2: salt: this version has no rules for the nutrient",
