@@ -51,6 +51,8 @@ pub spec fn is_well_formed(sheet: [u8], names: [List<u8>]) -> Bool {
     and every row in rows_of(sheet, names) { not is_spaces(row.food()) }
 }
 
+pub spec fn has_per(sheet: [u8]) -> Bool { headings_of(sheet).has("per".bytes) }
+
 pub spec fn is_each_new(headings: [List<u8>]) -> Bool {
   every at, heading in headings {
     heading.size == 0 or every earlier in 0..at { headings[earlier] != heading }

@@ -2,7 +2,7 @@
 import ./exact { Ratio }
 import ./notation { is_limit_text, result_value }
 import ./nutrients { Amount, Declaration }
-import ./sheet_layout { Row, is_well_formed, lists, rows_of, table_of }
+import ./sheet_layout { Row, has_per, is_well_formed, lists, rows_of, table_of }
 import ./tables { Version }
 
 pub spec fn amount_headings() -> List<List<u8>> {
@@ -19,8 +19,10 @@ pub spec fn is_declarable(version: Version, sheet: [u8]) -> Bool {
 }
 
 // Whether `output` is a header and then the values for each row of `sheet`, in order, and no more.
+// The amounts aren't scaled, so no output is right for a sheet that says what they're per.
 pub spec fn is_declared(version: Version, sheet: [u8], output: [u8]) -> Bool {
-  has_values_for(version, rows_of(sheet, amount_headings()), table_of(output))
+  not has_per(sheet)
+    and has_values_for(version, rows_of(sheet, amount_headings()), table_of(output))
 }
 
 pub spec fn are_right(version: Version, rows: [Row]) -> Bool {
