@@ -26,7 +26,8 @@
 11. A weight is never taken for a volume, or the reverse.
 12. A result below a limit is labeled by my tables alone, as any other amount is. So it gets a label
     only if every amount from 0 up to the limit, but not the limit itself, would get that same label.
-13. A sheet with no such result gets the same output as it did before they were accepted.
+13. Files that were once accepted keep their values, unless a rule below refuses them.
+14. If my sheet has a `per` column, its amounts are scaled by it, or I get an error.
 
 ## Other rules
 - SPEC.md's "stays under it" is about which range applies. With steps of 0.5 below 5 g, 4.9 g gets
@@ -53,8 +54,8 @@
 - Without portions, rows come out in the order that they went in. A food needn't list every nutrient
   of the version, but may not list one twice, even with a different `per`.
 - A sheet's columns may be in any order and in any case. Rows of empty cells and the spaces around a
-  cell's text are ignored. So are other columns, with or without a heading, except as rule 7 says. A
-  heading that's given twice, in any case, refuses the sheet.
+  cell's text are ignored. So are other columns, with or without a heading, except as the rules above
+  say. A heading that's given twice, in any case, refuses the sheet.
 - A food, a portion, the heading after `amount` or a cell under that heading is blank if it has only
   spaces of any kind, such as no-break spaces.
 - A wrong row is listed once. If it has the wrong number of cells, no food or text under that blank
@@ -66,8 +67,8 @@
 - Output cells are written as they are, so a spreadsheet may take one that starts with = for a formula.
 - The spaces between a size's number and its measure are ordinary ones, and not tabs or no-break
   spaces.
-- Every extra column of a portions file is ignored, even a blank one after `size`. A comma in a size's
-  number leaves it with no measure, so that row is wrong anyway.
+- Every extra column of a portions file is ignored, even `per` or a blank one after `size`. A comma in
+  a size's number leaves it with no measure, so that row is wrong anyway.
 - A wrong row of a portions file still names its portion, unless it has the wrong number of cells. So
   a later row isn't listed just for being measured in that portion, but is listed for repeating it.
 - A food may have both weights and volumes among its portions, but then every amount for it is wrong.

@@ -72,7 +72,11 @@ and percentage. So the box has 3 g of fat, though each of its servings shows 0 g
 
 A size is a number above 0, written as an amount is, then spaces, then a measure. That's a weight (`g`,
 `kg`), a volume (`ml`, `mL`, `l`, `L`) or the exact name of one of the food's portions, which in the
-portions file has to be on an earlier row. `per` is a size too. Without `--portions` it's ignored.
+portions file has to be on an earlier row. `per` is a size too.
+
+Without `--portions`, a header with a `per` column, in any case, is wrong, whatever its rows hold.
+**Only that heading counts.** A column such as `per 100 g` or `basis` is ignored, and the amounts are
+then taken for a serving's.
 
 A portion's row is wrong if its food or portion is blank, if it repeats one, if it's named as one of
 those units or if its size is invalid. Those rows are listed under the portions file's name, the
@@ -263,6 +267,7 @@ The rules below are proved for every amount, every sheet and all tables, with th
     portions.
   - With portions, its `per` is invalid, its food has no portion, or one of the food's portions is a
     weight while `per` is a volume, or the reverse.
+- If a sheet has a `per` column, its amounts are scaled by it, or the sheet is refused.
 - The command prints at most one sheet, and only from the tables, version, amounts and portions that
   you named. Apart from `--help`, it exits with 0 only after writing that sheet.
 

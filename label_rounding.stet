@@ -61,8 +61,8 @@ pub fn read_portions(file: Str) -> Portions fails Refused {
   portion_file.read(file)
 }
 
-// Takes CSV with the columns food, nutrient, amount and unit. Returns CSV with the columns food,
-// nutrient, declared and percent, or fails with every row that's wrong.
+// Takes CSV with the columns food, nutrient, amount and unit, and no per. Returns CSV with the
+// columns food, nutrient, declared and percent, or fails with every row that's wrong.
 pub fn declare_sheet(version: Version, sheet: Str) -> Text fails Refused {
   // One wrong row refuses the whole sheet, and a sheet with nothing wrong is never refused.
   claim succeeds == sheet_rules.is_declarable(version, sheet)

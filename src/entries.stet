@@ -80,6 +80,12 @@ pub fn Entries.of(sheet: Str, names: [Text]) -> Entries fails Problem {
   line = reader.line
   if has_repeat(headings) { fail csv_problem(line, :duplicate_column) }
   columns = columns_named(names, headings, line)
+
+  // Amounts would be misread if this were ignored, as other extra columns are.
+  if names.has("amount") and headings.has("per") and not names.has("per") {
+    fail Problem { line, message: "per needs portions, but none were given" }
+  }
+
   after_amount = if names.has("amount") { blank_after_amount(headings) } else { none }
   prove columns.size == names.size and every at in 0..names.size {
     columns[at] == sheet_layout.columns_of(sheet, bytes_of(names))[at]

@@ -40,7 +40,7 @@ pub spec fn columns_of(sheet: [u8], names: [List<u8>]) -> List<Int> {
 }
 
 // Whether it's CSV with a cell under each heading, the named columns, no heading twice, no split
-// amount and a food in each row.
+// amount, no `per` beside amounts unless it's named, and a food in each row.
 pub spec fn is_well_formed(sheet: [u8], names: [List<u8>]) -> Bool {
   headings = headings_of(sheet)
   csv.is_table(csv.without_bom(sheet, true), ',', system.no_limit)
@@ -48,6 +48,7 @@ pub spec fn is_well_formed(sheet: [u8], names: [List<u8>]) -> Bool {
     and is_each_new(headings)
     and every cells in without_blanks(table_of(sheet)) { cells.size == headings.size }
     and not (names.has("amount".bytes) and has_split_amount(sheet))
+    and not (names.has("amount".bytes) and has_per(sheet) and not names.has("per".bytes))
     and every row in rows_of(sheet, names) { not is_spaces(row.food()) }
 }
 
