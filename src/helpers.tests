@@ -49,3 +49,6 @@ pub const lab_tables = """
       amount below 50 -> nearest 0.1 ties up
       reference none
   """
+
+pub const one_number_advice =
+  "a measure can't begin with a number, so write one number, such as 1.5 or 3/2"

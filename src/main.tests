@@ -1,6 +1,6 @@
 // These tests run the real main on a simulated machine.
 import server/scenarios { CommandResult, run_command, start_command, write_file }
-import ./helpers { lab_tables }
+import ./helpers { lab_tables, one_number_advice }
 
 const sample_tables: Str = embed "../examples/tables.txt"
 const sample_amounts: Str = embed "../examples/amounts.csv"
@@ -174,6 +174,38 @@ test "a wrong lab result means no label at all" with scenarios {
   with_tool(() => {
     expect run_lab("bar,serving,40 g\n", "bar,fat,1.2,g,100 g\nBar,sodium,360,mg,100 g\n")
       == refusal(1, [`standard input: line 3: sodium: the food "Bar" has no portion`])
+  })
+}
+
+test "a cup and a half isn't taken for half a cup" with scenarios {
+  with_tool(() => {
+    rice = "rice,cup,180 g\nrice,1/2 cup,90 g\nrice,bowl,1 1/2 cup\n"
+    expect run_lab(rice, "rice,fat,10,g,100 g\n") == refusal(1, [
+      "portions.csv: line 4: bowl: expected a size above 0, such as 40 g or 6 serving, "
+        + "but found \"1 1/2 cup\"; {one_number_advice}",
+    ])
+
+    rows = "rice,sodium,100,mg,100 g\nrice,fat,27,g,1 ½ cup\n"
+    expect run_lab("rice,cup,180 g\nrice,½ cup,90 g\n", rows) == refusal(1, [
+      "standard input: line 3: fat: expected per to be a size of this food, "
+        + "such as 100 g or 1 serving, but found \"1 ½ cup\"; {one_number_advice}",
+    ])
+  })
+}
+
+test "a portion whose name begins with a number gets its label" with scenarios {
+  labels = """
+    food,portion,nutrient,declared,percent
+    rice,100 g,fat,10 g,13%
+    rice,cup,fat,18 g,23%
+    rice,1/2 cup,fat,9 g,12%
+    rice,bowl,fat,27 g,35%
+
+    """
+  rice = "rice,100 g,100 g\nrice,cup,180 g\nrice,1/2 cup,1/2 cup\nrice,bowl,3/2 cup\n"
+  with_tool(() => {
+    expect run_lab("{rice}soup,can,400 g\n", "rice,fat,27,g,1.5 cup\n")
+      == CommandResult { stdout: labels }
   })
 }
 
