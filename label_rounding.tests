@@ -62,3 +62,31 @@ test "a line break in a cell doesn't split its problem" {
   expect refusal_text("bar,\"sea{line_break}salt\",1,g")
     == "line 2: sea\u{fffd}salt: this version has no rules for the nutrient"
 }
+
+// What a person may write after a number's first part and a space, as in 1 100, 1 1/2 or 1 .5.
+type SecondPart = thousands(Group) | fraction(u8, u8) | decimals(u8) | one_char(FractionIndex)
+type Group = Int where 0 <= it <= 999
+type FractionIndex = Int where 0 <= it < 18
+
+fn SecondPart.written(self) -> Text {
+  match self {
+    :thousands(group) => group.zero_pad(3)
+    :fraction(top, bottom) => "{top}/{bottom}"
+    :decimals(digits) => ".{digits}"
+    :one_char(at) => "{"¼½¾⅐⅑⅒⅓⅔⅕⅖⅗⅘⅙⅚⅛⅜⅝⅞".char_list()[at]}"
+  }
+}
+
+test "the second part of a number is never taken for a portion's name" (
+  first: u8,
+  second: SecondPart,
+) {
+  name = "{second.written()} {each("g", "cup")}"
+  size = "{first}{each(" ", "  ")}{name}"
+  file = "food,portion,size\nrice,cup,180 g\nrice,{name},7 g\n"
+  (rules, portions) = (read_tables(sample), read_portions(file))
+  sheet = "food,nutrient,amount,unit,per\nrice,fat,10,g,{size}\n"
+  expect portions.read_size("rice", size) is none
+  expect read_portions("{file}rice,bowl,{size}\n") fails Refused { .. }
+  expect declare_portions(rules.version("2020"), portions, sheet) fails Refused { .. }
+}
