@@ -28,6 +28,7 @@
     only if every amount from 0 up to the limit, but not the limit itself, would get that same label.
 13. Files that were once accepted keep their values, unless a rule below refuses them.
 14. If my sheet has a `per` column, its amounts are scaled by it, or I get an error.
+15. The second part of a number in a size is never taken for the start of a portion's name.
 
 ## Other rules
 - SPEC.md's "stays under it" is about which range applies. With steps of 0.5 below 5 g, 4.9 g gets

@@ -74,6 +74,12 @@ A size is a number above 0, written as an amount is, then spaces, then a measure
 `kg`), a volume (`ml`, `mL`, `l`, `L`) or the exact name of one of the food's portions, which in the
 portions file has to be on an earlier row. `per` is a size too.
 
+A measure can't begin with a digit from 0 to 9, a point or a fraction character (U+00BC to U+00BE and
+U+2150 to U+215E). So `1 1/2 cup`, `1 ½ cup` and `1 100 g` are invalid. Write one number, as in
+`1.5 cup` or `3/2 cup`. A portion may have such a name, and gets its label, but can't be a measure, so
+`4 6-pack` is invalid too. **Any other character can begin a measure,** even a superscript or a
+full-width digit.
+
 Without `--portions`, a header with a `per` column, in any case, is wrong, whatever its rows hold.
 **Only that heading counts.** A column such as `per 100 g` or `basis` is ignored, and the amounts are
 then taken for a serving's.
@@ -211,8 +217,7 @@ The rules below are proved for every amount, every sheet and all tables, with th
 
 - They start from the tables in memory. Reading your table file is only tested.
 - They go by what each cell says, so they can't catch a slip that leaves a sheet valid. Examples are
-  `1,200` before a named column, a misspelled food in a portions file, and the size `1 1/2 cup`, which
-  means one `1/2 cup` if you have a portion of that name.
+  `1,200` before a named column, and a misspelled food in a portions file.
 - They don't rule out a crash, such as running out of memory.
 - They rely on what Stet's own libraries claim, including their definition of CSV.
 
@@ -247,6 +252,8 @@ The rules below are proved for every amount, every sheet and all tables, with th
 - A portions file gives one portion for each row that isn't blank, in order, with exactly the size
   that the row says. One step, putting a size's fraction in lowest terms, is checked on every call
   instead, and would stop the program if it went wrong.
+- A size, including `per`, is refused if its measure begins with a digit from 0 to 9, a point or one of
+  those fraction characters.
 - A portions file is refused if its CSV, its header or a row is wrong, and never otherwise.
 - A portion's amount or limit is exactly amount × the portion's size ÷ per. A weight is never taken for
   a volume, or the reverse.

@@ -423,6 +423,7 @@ table PortionName | text: Str {
   serving         | "serving"
   big_serving     | "Serving"
   family_box      | "family box"
+  half_cup        | "1/2 cup"
   liter           | "L"
   blank           | ""
 }
@@ -437,7 +438,7 @@ table SizeUnit | text: Str | scale: Int | is_volume: Bool {
   big_l        | "L"       | 1000       | true
 }
 
-type Measure = unit(SizeUnit) | serving | family_box
+type Measure = unit(SizeUnit) | serving | family_box | half_cup
 
 // This is `top / bottom` grams, milliliters or portions, whichever unit it's written in.
 data ModelSize { top: Small, bottom: Small, measure: Measure }
@@ -464,10 +465,11 @@ fn ModelSize.text(self) -> Text {
     :unit(unit) => "{@top}/{@bottom * unit.scale} {unit.text}"
     :serving => "{@top}/{@bottom}  serving"
     :family_box => "{@top}.0/{@bottom} family box"
+    :half_cup => "{@top} 1/2 cup"
   }
 }
 
-// Returns none if it's measured in a portion that isn't among these.
+// Returns none if it's measured in a portion that isn't among these, or can't be a measure.
 fn ModelSize.bulk(self, food: LabFood, portions: [ModelPortion]) -> Bulk? {
   if @measure is :unit(unit) {
     return Bulk { top: @top, bottom: @bottom, is_volume: unit.is_volume }
@@ -479,7 +481,12 @@ fn ModelSize.bulk(self, food: LabFood, portions: [ModelPortion]) -> Bulk? {
 }
 
 fn ModelSize.position(self, food: LabFood, portions: [ModelPortion]) -> Int? {
-  name: PortionName = if @measure == :serving { :serving } else { :family_box }
+  name: PortionName = match @measure {
+    :serving => :serving
+    :family_box => :family_box
+    :half_cup | :unit(_) => return none
+  }
+
   portions.find_where(portion => portion.food == food and portion.name == name)
 }
 

@@ -59,12 +59,20 @@ pub spec fn converted_value(number: Ratio, from: [u8], to: [u8]) -> Ratio? {
 
 pub spec data SizeParts { count: Ratio, measure: List<u8> }
 
-// A number above 0, one or more spaces and a measure. It's none for any other text.
+// A number above 0, one or more spaces and a measure that can't be more of that number. It's none
+// for any other text.
 pub spec fn size_parts(text: [u8]) -> SizeParts? {
   (number, rest) = text.cut(' ')
   count = try amount_value(number)
-  if count.top == 0 { return none }
-  SizeParts { count, measure: (try rest).trim_start_chars(" ") }
+  measure = (try rest).trim_start_chars(" ")
+  if count.top == 0 or starts_as_number(measure) { return none }
+  SizeParts { count, measure }
+}
+
+// Whether it begins with a digit, a point or a fraction character, such as ½.
+pub spec fn starts_as_number(text: [u8]) -> Bool {
+  code = utf8_chars(text).first() else return false
+  0x30 <= code <= 0x39 or code == 0x2e or 0xbc <= code <= 0xbe or 0x2150 <= code <= 0x215e
 }
 
 // How many grams or milliliters a size's unit is. It's none for any other measure.

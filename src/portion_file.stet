@@ -4,7 +4,7 @@ import ./portion_rules { are_portions_of, are_right, portion_headings }
 import ./portions { Portion, Portions }
 import ./problems { Problem, Refused }
 import ./sheet_layout { Row, is_well_formed, lists, rows_of }
-import ./sizes { FoodSize, WrittenSize, size_of_unit }
+import ./sizes { FoodSize, WrittenSize, size_advice, size_of_unit }
 
 // Returns a portion for every row of `file`, or fails with Refused.
 pub fn read(file: Str) -> Portions {
@@ -67,6 +67,8 @@ fn mistake_in(food: Str, name: Str, size: Str, earlier: Set<(Text, Text)>) -> Te
   if earlier.has((food, name)) { return "{name}: this food already has this portion" }
   written = WrittenSize.read(size)
     else return "{name}: expected a size above 0, such as 40 g or 6 serving, but found \"{size}\""
+      + size_advice(size)
+
   if size_of_unit(written.measure) is none and not earlier.has((food, written.measure)) {
     return "{name}: \"{written.measure}\" isn't g, kg, ml, mL, l, L or an earlier portion of this food"
   }

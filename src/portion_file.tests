@@ -1,5 +1,5 @@
 import csv
-import ./helpers { food_size }
+import ./helpers { food_size, one_number_advice }
 import ./sizes { FoodSize }
 
 const header = "food,portion,size\n"
@@ -82,7 +82,22 @@ test "a comma in a size doesn't pass for a smaller one" {
     == [`line 2: serving: expected a size above 0, such as 40 g or 6 serving, but found "1"`]
 }
 
+test "a measure can't begin with a number, whether or not a portion has that name" {
+  size =
+    each("4 6-pack", "1 100 g", "0 1/2 cup", "1  .5 g", "1 0", "1 9", "1 ¼", "1 ¾", "1 ⅐", "1 ⅞")
+  expect problems("{header}cola,6-pack,2 l\ncola,case,{size}\n") == [
+    "line 3: case: expected a size above 0, such as 40 g or 6 serving, "
+      + "but found \"{size}\"; {one_number_advice}",
+  ]
+}
+
+test "a measure may begin with any other character, and have a number later" {
+  name = "{each("-", "/", ":", "»", "¿", "\u{214f}", "\u{215f}", "no. ")}6 pack"
+  expect is_size(read("{header}cola,{name},2 l\ncola,case,4 {name}\n").list[1].size, "8 l")
+}
+
 test "a chain of portions doesn't pile up digits" {
-  rows = List.filled_by(500, at => "bar,{at + 1},{if at % 2 == 0 { "0.5" } else { "2.0" }} {at}\n")
-  expect read("{header}bar,0,30 g\n{rows.join("")}").list[500].size == food_size("30 g")
+  rows =
+    List.filled_by(500, at => "bar,p{at + 1},{if at % 2 == 0 { "0.5" } else { "2.0" }} p{at}\n")
+  expect read("{header}bar,p0,30 g\n{rows.join("")}").list[500].size == food_size("30 g")
 }

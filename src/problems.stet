@@ -1,5 +1,6 @@
 // What's wrong with a sheet.
 import printf
+import ./sizes { size_advice }
 
 pub data Problem { line: Int, message: Text }
 
@@ -34,6 +35,7 @@ pub BadEntry is Shown {
       :no_portion(food) => "the food \"{food}\" has no portion"
       :not_a_size(text) =>
         "expected per to be a size of this food, such as 100 g or 1 serving, but found \"{text}\""
+          + size_advice(text)
       :in_portion(name, reason) => "{reason} (portion \"{name}\")"
     }
   }

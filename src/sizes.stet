@@ -34,10 +34,32 @@ pub fn WrittenSize.read(text: Str) -> WrittenSize? {
     else => false
   }
 
-  (number, some(rest)) = text.cut(' ') else return none
+  (number, measure) = try cut_size(text)
   count = try Fraction.read(number)
-  if count.numerator.is_zero() { return none }
-  WrittenSize { count, measure: rest.trim_start_chars(" ") }
+  if count.numerator.is_zero() or begins_with_number(measure) { return none }
+  WrittenSize { count, measure }
+}
+
+// What to add to the message for an invalid size, if its measure may be the rest of its number.
+pub fn size_advice(text: Str) -> Text {
+  if cut_size(text) is some((_, measure)) and begins_with_number(measure) {
+    "; a measure can't begin with a number, so write one number, such as 1.5 or 3/2"
+  } else {
+    ""
+  }
+}
+
+// Returns the number and the measure.
+fn cut_size(text: Str) -> (Str, Str)? {
+  (number, rest) = text.cut(' ')
+  (number, (try rest).trim_start_chars(" "))
+}
+
+fn begins_with_number(measure: Str) -> Bool {
+  claim result == notation.starts_as_number(measure)
+
+  var rest = measure
+  rest.next_char() is some('0'..='9' | '.' | '¼'..='¾' | '⅐'..='⅞')
 }
 
 // Reads a weight or a volume, such as 100 g or 1/3 L.
