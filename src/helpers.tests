@@ -52,3 +52,6 @@ pub const lab_tables = """
 
 pub const one_number_advice =
   "a measure can't begin with a number, so write one number, such as 1.5 or 3/2"
+
+pub const joined_message =
+  "a cell has a line break and a whole row's commas, so a stray quote may have joined rows"

@@ -1,6 +1,6 @@
 // These tests run the real main on a simulated machine.
 import server/scenarios { CommandResult, run_command, start_command, write_file }
-import ./helpers { lab_tables, one_number_advice }
+import ./helpers { joined_message, lab_tables, one_number_advice }
 
 const sample_tables: Str = embed "../examples/tables.txt"
 const sample_amounts: Str = embed "../examples/amounts.csv"
@@ -58,6 +58,14 @@ test "a split amount or a row with no food means no label at all" with scenarios
       "standard input: line 5: there's text under the blank heading after amount, "
         + "and a comma in the amount may be the cause",
     ])
+  })
+}
+
+test "ditto marks don't swallow a row" with scenarios {
+  sheet = "food,nutrient,amount,unit,note\nbar,fat,2,g,\"\nbar,fiber,3,g,\"\nbar,sugars,4,g,\n"
+  with_tool(() => {
+    expect run_command("tables 2020", input: sheet)
+      == refusal(1, ["standard input: line 2: {joined_message}"])
   })
 }
 

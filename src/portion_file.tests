@@ -1,5 +1,5 @@
 import csv
-import ./helpers { food_size, one_number_advice }
+import ./helpers { food_size, joined_message, one_number_advice }
 import ./sizes { FoodSize }
 
 const header = "food,portion,size\n"
@@ -94,6 +94,11 @@ test "a measure can't begin with a number, whether or not a portion has that nam
 test "a measure may begin with any other character, and have a number later" {
   name = "{each("-", "/", ":", "»", "¿", "\u{214f}", "\u{215f}", "no. ")}6 pack"
   expect is_size(read("{header}cola,{name},2 l\ncola,case,4 {name}\n").list[1].size, "8 l")
+}
+
+test "ditto marks don't swallow a portion" {
+  expect problems("food,portion,size,note\nbar,serving,40 g,\"\nbar,box,240 g,\"\n")
+    == ["line 2: {joined_message}"]
 }
 
 test "a chain of portions doesn't pile up digits" {
