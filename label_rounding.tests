@@ -90,3 +90,40 @@ test "the second part of a number is never taken for a portion's name" (
   expect read_portions("{file}rice,bowl,{size}\n") fails Refused { .. }
   expect declare_portions(rules.version("2020"), portions, sheet) fails Refused { .. }
 }
+
+// Joins the cells, with a quote that opens at one of them and a quote that closes on a later line.
+// One that opens in the header closes in the same column, since it would otherwise change how many
+// headings there are.
+fn with_stray_quotes(lines: [Str]) -> Text {
+  var rows: List<List<Text>> = lines.map(line => line.split(',').map(cell => "{cell}"))
+  (first_row, first_column) = (each(0..rows.size - 1), each(0..rows[0].size))
+  last_row = each(first_row + 1..rows.size)
+  last_column = if first_row == 0 { first_column } else { each(0..rows[0].size) }
+  rows[first_row][first_column].insert(0, "\"")
+  rows[last_row][last_column].add("\"")
+  rows.map(cells => cells.join(",")).join(each("\n", "\r\n"))
+}
+
+test "stray quotes never hide a row of amounts" {
+  sheet = with_stray_quotes([
+    ",food,nutrient,amount,unit,note", ",bar,fat,2,g,", ",bar,fiber,3,g,", "7,bar,sugars,4,g,new",
+  ])
+  expect declare_sheet(read_tables(sample).version("2020"), sheet) fails Refused { .. }
+}
+
+test "stray quotes never hide a lab result" {
+  sheet = with_stray_quotes([
+    "food,nutrient,amount,unit,note,per",
+    "oat bar,fat,2,g,,100 g",
+    "oat bar,fiber,3,g,,1 box",
+  ])
+  (rules, portions) = (read_tables(sample), read_portions(sample_portions))
+  expect declare_portions(rules.version("2020"), portions, sheet) fails Refused { .. }
+}
+
+test "stray quotes never hide a portion" {
+  file = with_stray_quotes([
+    "food,portion,size,note", "bar,serving,40 g,", "bar,box,240 g,", "soup,can,0.4 L,new",
+  ])
+  expect read_portions(file) fails Refused { .. }
+}
