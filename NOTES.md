@@ -59,8 +59,9 @@
   say. A heading that's given twice, in any case, refuses the sheet.
 - A food, a portion, the heading after `amount` or a cell under that heading is blank if it has only
   spaces of any kind, such as no-break spaces.
-- A wrong row is listed once. If it has the wrong number of cells, no food or text under that blank
-  heading, its message gives each of those that applies, and nothing else.
+- A wrong row is listed once. If it has the wrong number of cells, a cell that may have joined rows, no
+  food or text under that blank heading, its message gives each of those that applies, and nothing else.
+- Blank headings count toward the N headings of the rule for joined rows.
 - In the text of `Refused`, a line break or other control character from a cell is shown as U+FFFD.
 - The header is the first row that isn't blank. Every other row that isn't blank has to have as many
   cells as it has.

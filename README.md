@@ -32,6 +32,12 @@ after `amount` is blank, a row with text in that column is wrong. Other extra co
 **If a named column follows `amount`, the sheet can't show this slip.** Under
 `food,nutrient,unit,amount,note`, the row `soup,sodium,mg,1,200` is read as 1 mg, with the note 200.
 
+Two stray quotes, such as hand-typed ditto marks, make one cell of all that's between them. So in a
+sheet or a portions file with N headings, a row is wrong if any one cell has both a line feed and at
+least N − 1 commas. That includes ignored columns and the header, and a real note of that shape.
+**Other cells of several lines are accepted,** so quotes can still hide a row if they take in fewer
+commas, as they may if it's missing some cells.
+
 If any row is wrong or lacks a rule, it lists those rows on standard error and prints no values. The
 list ends at a wrong header, a stray quote or a lone CR, since the rows after it can't be read. It
 exits with 1 for a mistake in the tables, the version or the amounts, with 2 for a wrong command line
@@ -269,6 +275,8 @@ The rules below are proved for every amount, every sheet and all tables, with th
 - A whole sheet is refused if its CSV or its header is wrong, or if a row that isn't blank has one of
   these faults. It's never refused otherwise.
   - It has too many or too few cells, or text under a blank heading directly after `amount`.
+  - One of its cells has a line feed and at least N − 1 commas, where there are N headings. Such a cell
+    also refuses a header or a portions file.
   - Its food is empty or only spaces, or an earlier row has the same food and nutrient.
   - Its amount or limit is refused, as above. With portions, that's judged for each of the food's
     portions.

@@ -3,8 +3,8 @@ import csv
 import system
 import ./problems { Problem }
 import ./sheet_layout {
-  Row, bytes_of, headings_of, is_blank, is_each_new, is_text_at, is_well_formed, rows_in, rows_of,
-  without_blanks,
+  Row, bytes_of, headings_of, holds_a_row, is_blank, is_each_new, is_text_at, is_well_formed,
+  rows_in, rows_of, without_blanks,
 }
 
 // A row's cells in the columns that were asked for, in that order.
@@ -14,12 +14,14 @@ pub data Entry { cells: List<Text> }
 pub data Found { line: Int, entry: Entry?, slips: List<Slip> }
 
 // What can be wrong with a row, whatever the tables say.
-pub type Slip = wrong_cell_count | no_food | split_amount
+pub type Slip = wrong_cell_count | joined_rows | no_food | split_amount
 
 pub Slip is Shown {
   fn text(self) -> Text {
     match self {
       :wrong_cell_count => "{csv.ErrorKind.wrong_cell_count.message()}"
+      :joined_rows =>
+        "a cell has a line break and a whole row's commas, so a stray quote may have joined rows"
       :no_food => "the food is missing"
       :split_amount => "there's text under the blank heading after amount, and a comma in the amount may be the cause"
     }
@@ -45,6 +47,7 @@ pub spec fn Entries.is_rest_well_formed(self) -> Bool {
 
 spec fn Entries.has_no_slip(self, cells: [List<u8>]) -> Bool {
   cells.size == @width
+    and not holds_a_row(cells, @width)
     and is_text_at(cells, @columns[0])
     and not (@after_amount is some(column) and is_text_at(cells, column))
 }
@@ -78,6 +81,10 @@ pub fn Entries.of(sheet: Str, names: [Text]) -> Entries fails Problem {
   prove headings.size == headings_of(sheet).size
   prove every at, heading in headings { heading == headings_of(sheet)[at] }
   line = reader.line
+  if not header.is_empty() and may_be_joined(reader.row, header.size) {
+    fail Problem { line, message: "{Slip.joined_rows}" }
+  }
+
   if has_repeat(headings) { fail csv_problem(line, :duplicate_column) }
   columns = columns_named(names, headings, line)
 
@@ -133,6 +140,7 @@ pub fn Entries.next(edit self) -> Found? fails Problem {
 fn Entries.slips_in(self, cells: [Text]) -> List<Slip> {
   var slips = List<Slip>()
   if cells.size != @width { slips.push(:wrong_cell_count) }
+  if may_be_joined(@reader.row, @width) { slips.push(:joined_rows) }
   if cells.get(@columns[0]) is some(food) and food.is_blank() { slips.push(:no_food) }
   if @after_amount is some(column) and cells.get(column) is some(cell) and not cell.is_blank() {
     slips.push(:split_amount)
@@ -141,8 +149,15 @@ fn Entries.slips_in(self, cells: [Text]) -> List<Slip> {
   slips
 }
 
-// Returns the cells of the next row that isn't blank, without the spaces around them. Spreadsheets
-// save a blank line as a row of empty cells.
+// The cells mustn't be trimmed, since the line feed may be at the start or the end of one.
+fn may_be_joined(cells: [Text], width: Int) -> Bool {
+  claim result == holds_a_row(bytes_of(cells), width)
+
+  cells.any(cell => cell.has('\n') and cell.bytes.count(byte => byte == ',') + 1 >= width)
+}
+
+// Returns the cells of the next row that isn't blank, without the spaces around them, which
+// `reader.row` still has. Spreadsheets save a blank line as a row of empty cells.
 fn next_cells(edit reader: csv.Reader) -> List<Text>? {
   proved require reads_any_row(reader)
   claim reads_any_row(reader)
@@ -154,6 +169,7 @@ fn next_cells(edit reader: csv.Reader) -> List<Text>? {
         and unread(reader) == before[1..]
         and cells.size == before[0].size
         and every at, cell in cells { cell == before[0][at].trim() }
+        and bytes_of(reader.row) == before[0]
     } else {
       before.size == 0 and unread(reader).size == 0 and is_rest_csv(reader)
     }

@@ -39,14 +39,15 @@ pub spec fn columns_of(sheet: [u8], names: [List<u8>]) -> List<Int> {
   names.map(name => headings.find(name) else headings.size)
 }
 
-// Whether it's CSV with a cell under each heading, the named columns, no heading twice, no split
-// amount, no `per` beside amounts unless it's named, and a food in each row.
+// Whether it's CSV with a cell under each heading, the named columns, no heading twice, no joined
+// rows, no split amount, no `per` beside amounts unless it's named, and a food in each row.
 pub spec fn is_well_formed(sheet: [u8], names: [List<u8>]) -> Bool {
   headings = headings_of(sheet)
   csv.is_table(csv.without_bom(sheet, true), ',', system.no_limit)
     and every name in names { headings.has(name) }
     and is_each_new(headings)
     and every cells in without_blanks(table_of(sheet)) { cells.size == headings.size }
+    and not has_joined_rows(sheet)
     and not (names.has("amount".bytes) and has_split_amount(sheet))
     and not (names.has("amount".bytes) and has_per(sheet) and not names.has("per".bytes))
     and every row in rows_of(sheet, names) { not is_spaces(row.food()) }
@@ -91,6 +92,18 @@ pub spec fn has_split_amount(sheet: [u8]) -> Bool {
     headings[at - 1] == "amount".bytes
       and is_spaces(headings[at])
       and any cells in without_blanks(table_of(sheet))[1..] { is_text_at(cells, at) }
+  }
+}
+
+// Whether any row, even the header, may be several that were joined by stray quotes.
+spec fn has_joined_rows(sheet: [u8]) -> Bool {
+  any cells in without_blanks(table_of(sheet)) { holds_a_row(cells, headings_of(sheet).size) }
+}
+
+// Whether one cell has a line feed, and as many commas as a row of `width` cells needs.
+pub spec fn holds_a_row(cells: [List<u8>], width: Int) -> Bool {
+  any cell in cells {
+    cell.has('\n') and cell.count(byte => byte == ',') >= width - 1
   }
 }
 

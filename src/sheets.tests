@@ -1,4 +1,5 @@
 import csv
+import ./helpers { joined_message }
 import ./table_file
 
 const sample: Str = embed "../examples/tables.txt"
@@ -79,6 +80,35 @@ test "a quote that's out of place is refused, and ends the list of wrong rows" {
   expect problems("{header}a,salt,1,g\na, \"vitamin C\",1,mg\nb,salt,1,g\n") == [
     "line 2: salt: this version has no rules for the nutrient",
     "line 3: {csv.ErrorKind.bare_quote.message()}",
+  ]
+}
+
+const noted_header = "food,nutrient,amount,unit,note\n"
+
+test "a cell with a line feed and a row's commas is wrong, wherever the line feed is" {
+  note = each("\n,,,,", ",,,,\n", "a,b\r\nc,d,e,f", ",,,,,,\n\n,")
+  expect problems("{noted_header}bar,fat,2,g,\"{note}\"\n") == ["line 2: {joined_message}"]
+  expect problems("\nfood,nutrient,amount,unit,\"{note}\"\nbar,salt,2,g,\n")
+    == ["line 2: {joined_message}"]
+}
+
+test "other cells may have several lines, or many commas" {
+  note = each("lots 1, 2, 3\nretested, agreed", "lots 1, 2, 3, 4, 5", "1,2,3\r4,5,6", "\n")
+  expect declared("{noted_header}\"oat,\nbar\",fat,2,g,\"{note}\"\n")
+    == "{output_header}\"oat,\nbar\",fat,2 g,3%\n"
+}
+
+test "a file of blank rows has no header to be joined" {
+  expect problems("\"\n\"") == ["line 1: there's no food column"]
+}
+
+test "joined rows are listed once and in order, at the line where they begin" {
+  rows = ["a,salt,1,g", `",fiber,3,g`, `",salt,4,g`, `b,fat,"2,g`, `b,fiber,3,g"`, "c,salt,1,g"]
+  expect problems("{header}{rows.join("\n")}") == [
+    "line 2: salt: this version has no rules for the nutrient",
+    "line 3: {joined_message}",
+    "line 5: {csv.ErrorKind.wrong_cell_count.message()}; {joined_message}",
+    "line 7: salt: this version has no rules for the nutrient",
   ]
 }
 
