@@ -55,3 +55,7 @@ pub const one_number_advice =
 
 pub const joined_message =
   "a cell has a line break and a whole row's commas, so a stray quote may have joined rows"
+
+pub fn invisible_message(column: Str, code: Str) -> Text {
+  "the {column} begins or ends with the invisible character U+{code}"
+}

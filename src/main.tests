@@ -1,6 +1,6 @@
 // These tests run the real main on a simulated machine.
 import server/scenarios { CommandResult, run_command, start_command, write_file }
-import ./helpers { joined_message, lab_tables, one_number_advice }
+import ./helpers { invisible_message, joined_message, lab_tables, one_number_advice }
 
 const sample_tables: Str = embed "../examples/tables.txt"
 const sample_amounts: Str = embed "../examples/amounts.csv"
@@ -214,6 +214,30 @@ test "a portion whose name begins with a number gets its label" with scenarios {
   with_tool(() => {
     expect run_lab("{rice}soup,can,400 g\n", "rice,fat,27,g,1.5 cup\n")
       == CommandResult { stdout: labels }
+  })
+}
+
+test "an invisible character doesn't make another food" with scenarios {
+  (header, no_break) = ("food,nutrient,amount,unit\n", invisible_message("food", "00A0"))
+  with_tool(() => {
+    expect run_command("tables 2020", input: "{header}bar,fat,2,g\nbar\u{a0},fat,3,g\n")
+      == refusal(1, ["standard input: line 3: fat: {no_break}"])
+    expect run_lab("bar,serving,40 g\nbar\u{a0},box,240 g\n", "bar,fat,12,g,100 g\n")
+      == refusal(1, ["portions.csv: line 3: {no_break}"])
+    expect run_command("lab 1", input: "{header}bar,fat,2,g\n\u{200e},sodium,100,mg\n")
+      == refusal(1, ["standard input: line 3: sodium: {invisible_message("food", "200E")}"])
+  })
+}
+
+test "a sheet that only comes close to a slip keeps its values" with scenarios {
+  food = "oat\u{a0}bar"
+  sheet = "food,nutrient,amount,unit,per lab\n"
+    + "{food},fat,499.99,mg,\"lots 1, 2, 3\nretested, agreed\"\n"
+    + "{food},sodium,0.1375,g,\"lots 1, 2, 3, 4, 5\"\n{food},vitamin D,0.00245,mg,\n"
+  with_tool(() => {
+    write_file("lab", lab_tables)
+    expect run_command("lab 1", input: sheet)
+      == printed("{food},fat,0 g,0%\n{food},sodium,140 mg,6%\n{food},vitamin D,2.5 mcg,\n")
   })
 }
 
