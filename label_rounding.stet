@@ -58,6 +58,13 @@ pub fn read_portions(file: Str) -> Portions fails Refused {
   claim succeeds == portion_rules.is_valid(file)
   claim if succeeds { portion_rules.is_read_as(file, result.list) }
 
+  // Nothing that's hidden at the end of a name sets it apart from another.
+  claim if succeeds {
+    every portion in result.list {
+      sheet_layout.has_visible_ends(portion.food) and sheet_layout.has_visible_ends(portion.name)
+    }
+  }
+
   portion_file.read(file)
 }
 
@@ -73,9 +80,9 @@ pub fn declare_sheet(version: Version, sheet: Str) -> Text fails Refused {
   // What may be the rest of an amount is never dropped from under a blank heading.
   claim if sheet_layout.has_split_amount(sheet) { fails }
 
-  // Every value is printed beside the name of a food.
+  // Every value is printed beside the name of a food, with nothing hidden at either end.
   claim if succeeds {
-    every cells in sheet_layout.table_of(result)[1..] { not sheet_layout.is_spaces(cells[0]) }
+    every cells in sheet_layout.table_of(result)[1..] { sheet_layout.has_visible_ends(cells[0]) }
   }
 
   sheets.declare(version, sheet)
@@ -93,9 +100,9 @@ pub fn declare_portions(version: Version, portions: Portions, sheet: Str) -> Tex
   // What may be the rest of an amount is never dropped from under a blank heading.
   claim if sheet_layout.has_split_amount(sheet) { fails }
 
-  // Every value is printed beside the name of a food.
+  // Every value is printed beside the name of a food, with nothing hidden at either end.
   claim if succeeds {
-    every cells in sheet_layout.table_of(result)[1..] { not sheet_layout.is_spaces(cells[0]) }
+    every cells in sheet_layout.table_of(result)[1..] { sheet_layout.has_visible_ends(cells[0]) }
   }
 
   output = lab_sheets.declare(version, portions, sheet)

@@ -3,7 +3,7 @@ import ./exact { Ratio }
 import ./notation { result_value }
 import ./portion_rules { size_among }
 import ./portions { Portion }
-import ./sheet_layout { Row, is_spaces, is_well_formed, lists, rows_of, table_of }
+import ./sheet_layout { Row, has_visible_ends, is_well_formed, lists, rows_of, table_of }
 import ./sheet_rules { amount_in, are_values_for, has_rules_for }
 import ./tables { Version }
 
@@ -111,11 +111,11 @@ pub proof fn has_foods(
   output: [List<List<u8>>],
 ) {
   require has_labels(version, portions, rows, count, output),
-    every row in rows { not is_spaces(row.food()) }
+    every row in rows { has_visible_ends(row.food()) }
   decreases count
 
   claim output.size > 0
-    and every cells in output[1..] { cells.size > 0 and not is_spaces(cells[0]) }
+    and every cells in output[1..] { cells.size > 0 and has_visible_ends(cells[0]) }
 
   if count > 0 {
     start = output.size - rows_for(portions[count - 1], rows).size

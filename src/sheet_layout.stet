@@ -84,6 +84,23 @@ pub spec fn is_spaces(text: [u8]) -> Bool {
   every char in utf8_chars(text) { is_blank_char(char) }
 }
 
+// Whether it isn't blank, and its first and last characters can be seen.
+pub spec fn has_visible_ends(name: [u8]) -> Bool {
+  not is_spaces(name) and not has_invisible_end(name)
+}
+
+pub spec fn has_invisible_end(name: [u8]) -> Bool {
+  codes = utf8_chars(name)
+  codes.size > 0 and (is_invisible(codes[0]) or is_invisible(codes[codes.size - 1]))
+}
+
+spec fn is_invisible(code: Int) -> Bool {
+  is_blank_char(code)
+    or code is 0xad | 0x61c | 0x200e | 0x200f
+    or 0x202a <= code <= 0x202e
+    or 0x2066 <= code <= 0x2069
+}
+
 // Whether a row has text under a blank heading that's directly after the amount's. That's where the
 // 200 goes if someone types 1,200.
 pub spec fn has_split_amount(sheet: [u8]) -> Bool {
