@@ -62,6 +62,9 @@
 - A wrong row is listed once. If it has the wrong number of cells, a cell that may have joined rows, no
   food or text under that blank heading, its message gives each of those that applies, and nothing else.
 - Blank headings count toward the N headings of the rule for joined rows.
+- For invisible characters, the message gives the first of the food's start, the food's end, the
+  portion's start and the portion's end, whatever the order of the columns. If either name is blank, the
+  row is listed for that instead.
 - In the text of `Refused`, a line break or other control character from a cell is shown as U+FFFD.
 - The header is the first row that isn't blank. Every other row that isn't blank has to have as many
   cells as it has.

@@ -38,6 +38,13 @@ least N − 1 commas. That includes ignored columns and the header, and a real n
 **Other cells of several lines are accepted,** so quotes can still hide a row if they take in fewer
 commas, as they may if it's missing some cells.
 
+In either file, a row is also wrong if its food or portion begins or ends with an invisible character,
+once the ordinary spaces, tabs and line breaks around it are dropped. The message gives its code, such
+as `U+00A0`. The invisible characters are Unicode's white space, the zero-width U+200B to U+200D, U+2060
+and U+FEFF, the soft hyphen U+00AD, and the direction marks U+061C, U+200E, U+200F, U+202A to U+202E
+and U+2066 to U+2069. **No others count, and inside a name they have to match exactly.** So `oat bar`
+with a no-break space is still another food than `oat bar` with an ordinary one.
+
 If any row is wrong or lacks a rule, it lists those rows on standard error and prints no values. The
 list ends at a wrong header, a stray quote or a lone CR, since the rows after it can't be read. It
 exits with 1 for a mistake in the tables, the version or the amounts, with 2 for a wrong command line
@@ -260,6 +267,7 @@ The rules below are proved for every amount, every sheet and all tables, with th
   instead, and would stop the program if it went wrong.
 - A size, including `per`, is refused if its measure begins with a digit from 0 to 9, a point or one of
   those fraction characters.
+- No food or portion that's accepted begins or ends with one of the invisible characters above.
 - A portions file is refused if its CSV, its header or a row is wrong, and never otherwise.
 - A portion's amount or limit is exactly amount × the portion's size ÷ per. A weight is never taken for
   a volume, or the reverse.
@@ -277,7 +285,8 @@ The rules below are proved for every amount, every sheet and all tables, with th
   - It has too many or too few cells, or text under a blank heading directly after `amount`.
   - One of its cells has a line feed and at least N − 1 commas, where there are N headings. Such a cell
     also refuses a header or a portions file.
-  - Its food is empty or only spaces, or an earlier row has the same food and nutrient.
+  - Its food is empty, or begins or ends with one of the invisible characters above.
+  - An earlier row has the same food and nutrient.
   - Its amount or limit is refused, as above. With portions, that's judged for each of the food's
     portions.
   - With portions, its `per` is invalid, its food has no portion, or one of the food's portions is a

@@ -3,7 +3,9 @@ import ./exact { Ratio }
 import ./notation { result_value }
 import ./portion_rules { size_among }
 import ./portions { Portion }
-import ./sheet_layout { Row, has_visible_ends, is_well_formed, lists, rows_of, table_of }
+import ./sheet_layout {
+  Row, has_invisible_end, has_visible_ends, is_well_formed, lists, rows_of, table_of,
+}
 import ./sheet_rules { amount_in, are_values_for, has_rules_for }
 import ./tables { Version }
 
@@ -26,7 +28,9 @@ pub spec fn is_declared(version: Version, portions: [Portion], sheet: [u8], outp
 
 pub spec fn are_right(version: Version, portions: [Portion], rows: [Row]) -> Bool {
   every at, row in rows {
-    suits_portions(version, portions, row) and not lists(rows[..at], row.food(), row.name())
+    not has_invisible_end(row.food())
+      and suits_portions(version, portions, row)
+      and not lists(rows[..at], row.food(), row.name())
   }
 }
 

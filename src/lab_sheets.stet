@@ -3,6 +3,7 @@ import ./entries { Entries, Entry }
 import ./lab_rules {
   are_right, has_labels, is_label, is_line, lab_headings, per_in, quantity_in, suits_portions,
 }
+import ./names { check_ends }
 import ./nutrients { Amount }
 import ./portions { Portion, Portions }
 import ./problems { BadEntry, Problem, Refused }
@@ -86,6 +87,7 @@ fn labels_from(version: Version, portions: Portions, sheet: Str) -> List<Label> 
       is_new = seen.add((food, nutrient))
       if not found.slips.is_empty() { continue }
       {
+        check_ends("food", food)
         if not is_new { fail BadEntry.repeated }
         spec before = labels
         add_to_labels(edit labels, version, portions, entry)

@@ -1,5 +1,5 @@
 import csv
-import ./helpers { lab_tables }
+import ./helpers { invisible_message, lab_tables }
 import ./portion_file
 import ./table_file
 
@@ -73,6 +73,12 @@ test "every wrong row is listed once, in order" {
     "line 8: the food is missing",
     "line 9: {csv.ErrorKind.wrong_cell_count.message()}",
   ]
+}
+
+test "a food with an invisible end is listed for that, and not as a repeat or for having no portion" {
+  row = "bar\u{a0},fat,1,g,100 g\n"
+  message = "fat: {invisible_message("food", "00A0")}"
+  expect problems(bar, "{header}{row}{row}") == ["line 2: {message}", "line 3: {message}"]
 }
 
 test "per is a size above 0, in a unit or one of this food's portions" {

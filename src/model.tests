@@ -273,6 +273,9 @@ table Food | cell: Str {
   bar      | "bar"
   big_bar  | "Bar"
   soup     | `"soup, ""hot"""`
+  oat_bar  | "oat\u{a0}bar"
+  padded   | "bar\u{a0} "
+  mark     | "\u{200e}"
   empty    | ""
   spaces   | "\" \u{a0}\""
 }
@@ -366,7 +369,7 @@ fn ModelRow.cells(self) -> List<Text> {
 
 // Returns the row's line of output, or none if it's wrong.
 fn ModelVersion.print(self, layout: Layout, row: ModelRow, earlier: [ModelRow]) -> Text? {
-  if row.food is :empty | :spaces { return none }
+  if row.food is :empty | :spaces | :padded | :mark { return none }
   if row.slip is not none or layout.has_text_after_amount(row) { return none }
 
   // A row whose cells don't line up with the header isn't known to be about any food.
@@ -425,6 +428,7 @@ table PortionName | text: Str {
   family_box      | "family box"
   half_cup        | "1/2 cup"
   liter           | "L"
+  marked          | "\u{ad}serving"
   blank           | ""
 }
 
@@ -491,7 +495,7 @@ fn ModelSize.position(self, food: LabFood, portions: [ModelPortion]) -> Int? {
 }
 
 fn ModelPortion.is_right(self, earlier: [ModelPortion]) -> Bool {
-  @name is not (:liter | :blank)
+  @name is not (:liter | :marked | :blank)
     and not earlier.any(other => other.food == @food and other.name == @name)
     and (@size.measure is :unit(_) or @size.position(@food, earlier) is not none)
 }

@@ -1,5 +1,6 @@
 // Reads a CSV file of portions.
 import ./entries { Entries, Entry }
+import ./names { check_ends }
 import ./portion_rules { are_portions_of, are_right, portion_headings }
 import ./portions { Portion, Portions }
 import ./problems { Problem, Refused }
@@ -63,6 +64,8 @@ pub fn read(file: Str) -> Portions {
 // `earlier` has the food and the portion of each row above this one.
 fn mistake_in(food: Str, name: Str, size: Str, earlier: Set<(Text, Text)>) -> Text? {
   if name.is_blank() { return "the portion is missing" }
+  check_ends("food", food) catch e { return "{e}" }
+  check_ends("portion", name) catch e { return "{e}" }
   if size_of_unit(name) is not none { return "{name}: a portion can't have the name of a unit" }
   if earlier.has((food, name)) { return "{name}: this food already has this portion" }
   written = WrittenSize.read(size)

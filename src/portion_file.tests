@@ -1,5 +1,5 @@
 import csv
-import ./helpers { food_size, joined_message, one_number_advice }
+import ./helpers { food_size, invisible_message, joined_message, one_number_advice }
 import ./sizes { FoodSize }
 
 const header = "food,portion,size\n"
@@ -99,6 +99,26 @@ test "a measure may begin with any other character, and have a number later" {
 test "ditto marks don't swallow a portion" {
   expect problems("food,portion,size,note\nbar,serving,40 g,\"\nbar,box,240 g,\"\n")
     == ["line 2: {joined_message}"]
+}
+
+test "a name with an invisible end is listed once, and a blank one is just missing" {
+  rows = [
+    "bar, box\u{200b} ,1 g",
+    "bar\u{a0},\u{200e}box,x",
+    "bar\u{a0},\u{a0},1 g",
+    "\u{a0},box\u{200e},1 g",
+    "bar,\u{a0}\u{ad},1 g",
+    "oat\u{a0}bar,big\u{200e}box,1 g",
+    "oat\u{a0}bar,case,2 bigbox",
+  ]
+  expect problems("{header}{rows.join("\n")}") == [
+    "line 2: {invisible_message("portion", "200B")}",
+    "line 3: {invisible_message("food", "00A0")}",
+    "line 4: the portion is missing",
+    "line 5: the food is missing",
+    "line 6: {invisible_message("portion", "00A0")}",
+    "line 8: case: {unknown("bigbox")}",
+  ]
 }
 
 test "a chain of portions doesn't pile up digits" {

@@ -2,7 +2,7 @@
 import ./exact { Ratio }
 import ./notation { is_limit_text, result_value }
 import ./nutrients { Amount, Declaration }
-import ./sheet_layout { Row, has_per, is_well_formed, lists, rows_of, table_of }
+import ./sheet_layout { Row, has_invisible_end, has_per, is_well_formed, lists, rows_of, table_of }
 import ./tables { Version }
 
 pub spec fn amount_headings() -> List<List<u8>> {
@@ -27,7 +27,8 @@ pub spec fn is_declared(version: Version, sheet: [u8], output: [u8]) -> Bool {
 
 pub spec fn are_right(version: Version, rows: [Row]) -> Bool {
   every at, row in rows {
-    has_rules_for(version, row, result_value(amount_in(row)))
+    not has_invisible_end(row.food())
+      and has_rules_for(version, row, result_value(amount_in(row)))
       and not lists(rows[..at], row.food(), row.name())
   }
 }

@@ -1,5 +1,6 @@
 // Turns a CSV sheet of exact amounts into a sheet of the values to print.
 import ./entries { Entries, Entry }
+import ./names { check_ends }
 import ./notation { result_value }
 import ./nutrients { Amount }
 import ./problems { BadEntry, Problem, Refused }
@@ -48,6 +49,7 @@ pub fn declare(version: Version, sheet: Str) -> Text {
       is_new = seen.add((food, nutrient))
       if not found.slips.is_empty() { continue }
       {
+        check_ends("food", food)
         if not is_new { fail BadEntry.repeated }
         output.add(declared_row(version, entry))
       } catch e {
