@@ -67,7 +67,7 @@ test "every wrong row is listed once, in order" {
   expect problems(bar, "{header}{rows.join("\n")}") == [
     "line 3: fat: this food already has an amount for it",
     `line 4: sodium: the food "Bar" has no portion`,
-    `line 5: sodium: expected an amount such as 2.5 or 10/3, but found "x"`,
+    `line 5: sodium: expected an amount such as 2.5, 10/3 or <0.1, but found "x"`,
     `line 6: vitamin D: the amount has to be in mcg (portion "serving")`,
     `line 7: salt: this version has no rules for the nutrient (portion "serving")`,
     "line 8: the food is missing",

@@ -267,7 +267,7 @@ test "a result below a limit gets what the table gives for so small an amount" w
 }
 
 test "a limit that's invalid or too high for one label means no label at all" with scenarios {
-  not_amount = "sodium: expected an amount such as 2.5 or 10/3, but found"
+  not_amount = "sodium: expected an amount such as 2.5, 10/3 or <0.1, but found"
   with_tool(() => {
     expect run_limits("tea,fat,<0.1,g\ntea,sodium,<0,mg\n")
       == refusal(1, ["standard input: line 3: {not_amount} \"<0\""])

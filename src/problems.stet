@@ -31,7 +31,7 @@ pub BadEntry is Shown {
   fn text(self) -> Text {
     match self {
       :repeated => "this food already has an amount for it"
-      :not_a_number(text) => "expected an amount such as 2.5 or 10/3, but found \"{text}\""
+      :not_a_number(text) => "expected an amount such as 2.5, 10/3 or <0.1, but found \"{text}\""
       :no_portion(food) => "the food \"{food}\" has no portion"
       :not_a_size(text) =>
         "expected per to be a size of this food, such as 100 g or 1 serving, but found \"{text}\""

@@ -42,8 +42,8 @@ test "every wrong row is reported" {
     "line 3: salt: this version has no rules for the nutrient",
     "line 4: fiber: the amount has to be in g",
     "line 5: fat: this food already has an amount for it",
-    `line 6: fat: expected an amount such as 2.5 or 10/3, but found "-1"`,
-    `line 7: fat: expected an amount such as 2.5 or 10/3, but found ""`,
+    `line 6: fat: expected an amount such as 2.5, 10/3 or <0.1, but found "-1"`,
+    `line 7: fat: expected an amount such as 2.5, 10/3 or <0.1, but found ""`,
   ]
 }
 
@@ -174,7 +174,7 @@ test "a split amount is listed once and in order, whatever else is wrong with it
 test "a row with no food is refused, and doesn't take the name from the row above" {
   expect problems("{header}bar,fat,2,g\n,vitamin C,100,mg\n") == ["line 3: the food is missing"]
   expect problems("{header},,,\nbar,fat,x,g\n\" \",fat,3,g\n") == [
-    `line 3: fat: expected an amount such as 2.5 or 10/3, but found "x"`,
+    `line 3: fat: expected an amount such as 2.5, 10/3 or <0.1, but found "x"`,
     "line 4: the food is missing",
   ]
 }
