@@ -1,13 +1,7 @@
 # Notes
 
 ## Open questions
-- What should a result such as `<0.6` print, if the amounts below it don't all get the same label? The
-  ticket doesn't say. Any one label would be a guess, so by rule 5 the row is wrong. That includes two
-  cases that you may want a rule for in the table format:
-  - Only the percentage differs. With `fixed 0` below 0.5 g and the exact basis of 78 g, `<0.5` g is
-    0 g, but may be 0% or 1%. The ticket's `<0.5` example prints if its percentage is settled too.
-  - Only an amount of exactly 0 differs. The food may have none, so a range that starts at 0 with
-    `up to 0.1` takes no limit at all, and nor does a table whose first range is `above 0`.
+None.
 
 ## Rules that must always hold
 1. My amount gets the rule of the one range that it's in before any rounding, however close it is to
@@ -26,7 +20,9 @@
 11. A weight is never taken for a volume, or the reverse.
 12. A result below a limit is labeled by my tables alone, as any other amount is. So it gets a label
     only if every amount from 0 up to the limit, but not the limit itself, would get that same label.
-13. Files that were once accepted keep their values, unless a rule below refuses them.
+13. Files that were once accepted keep their values, unless they have one of four slips: `per` without
+    portions, a measure that begins with a number, a cell that may have joined rows, or a name with an
+    invisible end.
 14. If my sheet has a `per` column, its amounts are scaled by it, or I get an error.
 15. The second part of a number in a size is never taken for the start of a portion's name.
 
@@ -45,6 +41,8 @@
 - The spaces after a result's `<` are ordinary ones, and not tabs or no-break spaces.
 - Two labels are the same if their amounts and their percentages print the same. So a limit may reach
   over several ranges, but `0 g` and `0.0 g` differ.
+- A limit is refused even if only the percentage differs below it, or only the label for 0. So a range
+  that starts at 0 with `up to 0.1` takes no limit, and nor does a table whose first range is `above 0`.
 - If a limit has no one label, the message gives the first trouble that's met going up from 0: a missing
   rule, or a second label, which is shown beside the label for 0.
 - One mistake anywhere in a table file refuses the whole file, even if it's in another version. Only

@@ -85,3 +85,10 @@ a user. The worst is first. The tables are version 2020 of examples/tables.txt.
 3. **Should a food that can't be seen count as missing?** A food that's only a direction mark (U+200E) or
    a soft hyphen (U+00AD) is accepted, so its values seem to be printed for no food. Only spaces, including
    zero-width ones, count as blank.
+
+## The owner's answers to both reviews
+No question above is still open.
+- These are now refused: sizes such as `1 1/2 cup` and `1 100 g`, `per` without portions, a cell that
+  may hold other rows, and a name with an invisible end. README.md has the rules.
+- These stay: a limit whose amounts get different labels is refused, a food with portions and no amounts
+  prints nothing, and output cells aren't escaped.
