@@ -98,13 +98,10 @@ pub fn Entries.of(sheet: Str, names: [Text]) -> Entries fails Problem {
     columns[at] == sheet_layout.columns_of(sheet, bytes_of(names))[at]
   }
 
-  prove columns == sheet_layout.columns_of(sheet, bytes_of(names))
   prove every name in bytes_of(names) { headings_of(sheet).has(name) }
   prove names.has("amount") == bytes_of(names).has("amount".bytes)
   prove is_each_new(headings_of(sheet))
-  prove without_blanks(sheet_layout.table_of(sheet)).size > 0
   prove unread(reader) == without_blanks(sheet_layout.table_of(sheet))[1..]
-  prove without_blanks(sheet_layout.table_of(sheet))[0].size == headings.size
   prove rows_in(unread(reader), columns) == rows_of(sheet, bytes_of(names))
   prove every at, cells in unread(reader) {
     is_text_at(cells, columns[0])

@@ -222,6 +222,7 @@ fn Nutrient.values_below(self, limit: Fraction) -> Declaration {
   var start = Fraction.zero()
   values = @values_for(start)
   loop {
+    // The search never reaches the limit.
     invariant start.value().is_below(limit.value())
 
     // Every amount from 0 through `start` has this label.

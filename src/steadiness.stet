@@ -123,6 +123,7 @@ pub proof fn both_scales_decide(
         and percent_of(daily, a).is_between(percent_of(daily, start), percent)
     }
   } by {
+    // Amounts compare as their percentages do.
     compare_as_percents(daily, a, percent, end)
     percents_keep_order(daily, start, a)
   }
