@@ -28,15 +28,16 @@ of these. Ranges and steps apply to the converted amount, and the label shows th
 other unit, such as `IU`, `kJ` or `MG`, has to match exactly, as does the unit of a table's reference.
 
 A comma in an amount, as in `1,200` or `1,5`, splits it into two cells. So if the heading directly
-after `amount` is blank, a row with text in that column is wrong. Other extra columns are ignored.
-**If a named column follows `amount`, the sheet can't show this slip.** Under
+after `amount` is blank, a row with text in that column is wrong. Other extra columns are ignored,
+apart from `per`. **If a named column follows `amount`, the sheet can't show this slip.** Under
 `food,nutrient,unit,amount,note`, the row `soup,sodium,mg,1,200` is read as 1 mg, with the note 200.
 
 Two stray quotes, such as hand-typed ditto marks, make one cell of all that's between them. So in a
 sheet or a portions file with N headings, a row is wrong if any one cell has both a line feed and at
 least N − 1 commas. That includes ignored columns and the header, and a real note of that shape.
 **Other cells of several lines are accepted,** so quotes can still hide a row if they take in fewer
-commas, as they may if it's missing some cells.
+commas. That can happen if the row lacks some cells, or if a quote opens in the header and closes in an
+earlier column of the only row, whose other cells then become headings.
 
 In either file, a row is also wrong if its food or portion begins or ends with an invisible character,
 once the ordinary spaces, tabs and line breaks around it are dropped. The message gives its code, such
@@ -46,9 +47,9 @@ and U+2066 to U+2069. **No others count, and inside a name they have to match ex
 with a no-break space is still another food than `oat bar` with an ordinary one.
 
 If any row is wrong or lacks a rule, it lists those rows on standard error and prints no values. The
-list ends at a wrong header, a stray quote or a lone CR, since the rows after it can't be read. It
-exits with 1 for a mistake in the tables, the version or the amounts, with 2 for a wrong command line
-or a file that it can't read as UTF-8 text, and with 3 if its output was lost.
+list ends at a wrong header, a quote that isn't valid CSV or a lone CR, since the rows after it can't be
+read. It exits with 1 for a mistake in the tables, the version or the amounts, with 2 for a wrong
+command line or a file that it can't read as UTF-8 text, and with 3 if its output was lost.
 
 ## From lab results to a label
 
@@ -266,7 +267,7 @@ The rules below are proved for every amount, every sheet and all tables, with th
   that the row says. One step, putting a size's fraction in lowest terms, is checked on every call
   instead, and would stop the program if it went wrong.
 - A size, including `per`, is refused if its measure begins with a digit from 0 to 9, a point or one of
-  those fraction characters.
+  the fraction characters above.
 - No food or portion that's accepted begins or ends with one of the invisible characters above.
 - A portions file is refused if its CSV, its header or a row is wrong, and never otherwise.
 - A portion's amount or limit is exactly amount × the portion's size ÷ per. A weight is never taken for

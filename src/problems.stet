@@ -8,8 +8,8 @@ pub Problem is Shown {
   fn text(self) -> Text { "line {@line}: {@message}" }
 }
 
-// Every row that's wrong, in order. A wrong header, a stray quote or a lone CR is the last one,
-// since the rows after it can't be read.
+// Every row that's wrong, in order. A wrong header, a quote that isn't valid CSV or a lone CR is
+// the last one, since the rows after it can't be read.
 pub data Refused { problems: List<Problem> }
 
 pub Refused is Shown {
