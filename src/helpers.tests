@@ -1,15 +1,35 @@
 // Shorthand that the tests share.
 import ./exact { Fraction, Numeral }
+import ./problems { Problem, Refused }
 import ./ranges { Boundary, Range }
 import ./rounding { Rounding }
 import ./scales { Row, Rule, Scale }
-import ./sizes { FoodSize }
+import ./sizes { Dimension, FoodSize }
 
 pub fn numeral(text: Str) -> Numeral { Numeral.read(text) else panic("not a numeral") }
 
 pub fn fraction(text: Str) -> Fraction { Fraction.read(text) else panic("not a fraction") }
 
 pub fn food_size(text: Str) -> FoodSize { FoodSize.read(text) else panic("not a size") }
+
+// Whether it's this many grams or milliliters.
+pub fn is_size(size: FoodSize?, quantity: Str, dimension: Dimension) -> Bool {
+  size?.dimension == dimension and size?.quantity.compare(fraction(quantity)) == 0
+}
+
+// What `read` is refused for, which is nothing if it succeeds.
+fn refusal_of<T, E>(read: fn() -> T fails Refused | E) -> List<Problem> {
+  _ = read() catch Refused(refused) { return refused.problems }
+  []
+}
+
+pub fn problems<T, E>(read: fn() -> T fails Refused | E) -> List<Text> {
+  refusal_of(read).map(problem => "{problem}")
+}
+
+pub fn wrong_lines<T, E>(read: fn() -> T fails Refused | E) -> List<Int> {
+  refusal_of(read).map(problem => problem.line)
+}
 
 pub fn nearest(step: Str) -> Rule {
   :round(Rounding { step: numeral(step), direction: :nearest(:up) }, :kept)
@@ -55,6 +75,9 @@ pub const one_number_advice =
 
 pub const joined_message =
   "a cell has a line break and a whole row's commas, so a stray quote may have joined rows"
+
+pub const split_message =
+  "there's text under the blank heading after amount, and a comma in the amount may be the cause"
 
 pub fn invisible_message(column: Str, code: Str) -> Text {
   "the {column} begins or ends with the invisible character U+{code}"

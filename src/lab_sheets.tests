@@ -1,5 +1,5 @@
 import csv
-import ./helpers { invisible_message, lab_tables }
+import ./helpers { invisible_message, lab_tables, problems, split_message }
 import ./portion_file
 import ./table_file
 
@@ -10,14 +10,6 @@ const bar = "bar,serving,40 g\nbar,box,6 serving\n"
 fn declared(portions: Str, sheet: Str) -> Text {
   tables = table_file.read(lab_tables)
   declare(tables.version("1"), portion_file.read("food,portion,size\n{portions}"), sheet)
-}
-
-fn problems(portions: Str, sheet: Str) -> List<Text> {
-  _ = declared(portions, sheet) catch Refused(refused) {
-    return refused.problems.map(problem => "{problem}")
-  }
-
-  []
 }
 
 test "a box's figures aren't six times a serving's, however the result is written" {
@@ -50,7 +42,8 @@ test "the output follows the portions, and then the sheet" {
 }
 
 test "the sheet needs a per column" {
-  expect problems(bar, "food,nutrient,amount,unit\n") == ["line 1: there's no per column"]
+  expect problems(() => declared(bar, "food,nutrient,amount,unit\n"))
+    == ["line 1: there's no per column"]
 }
 
 test "every wrong row is listed once, in order" {
@@ -64,7 +57,7 @@ test "every wrong row is listed once, in order" {
     ",fat,1,g,100 g",
     "bar,iron,1,200,mg,100 g",
   ]
-  expect problems(bar, "{header}{rows.join("\n")}") == [
+  expect problems(() => declared(bar, "{header}{rows.join("\n")}")) == [
     "line 3: fat: this food already has an amount for it",
     `line 4: sodium: the food "Bar" has no portion`,
     `line 5: sodium: expected an amount such as 2.5, 10/3 or <0.1, but found "x"`,
@@ -78,27 +71,27 @@ test "every wrong row is listed once, in order" {
 test "a food with an invisible end is listed for that, and not as a repeat or for having no portion" {
   row = "bar\u{a0},fat,1,g,100 g\n"
   message = "fat: {invisible_message("food", "00A0")}"
-  expect problems(bar, "{header}{row}{row}") == ["line 2: {message}", "line 3: {message}"]
+  expect problems(() => declared(bar, "{header}{row}{row}"))
+    == ["line 2: {message}", "line 3: {message}"]
 }
 
 test "per is a size above 0, in a unit or one of this food's portions" {
   per = each("", "100", "100g", "0 g", "serving", "1 Serving", "1 slice", "100 mg")
-  expect problems("{bar}pie,slice,90 g\n", "{header}bar,fat,1,g,{per}\n") == [
+  expect problems(() => declared("{bar}pie,slice,90 g\n", "{header}bar,fat,1,g,{per}\n")) == [
     "line 2: fat: expected per to be a size of this food, such as 100 g or 1 serving, "
       + "but found \"{per}\"",
   ]
 }
 
 test "a comma doesn't cut a result short" {
-  expect problems(bar, "food,nutrient,unit,per,amount,\nbar,sodium,mg,100 g,1,200\n") == [
-    "line 2: there's text under the blank heading after amount, "
-      + "and a comma in the amount may be the cause",
-  ]
+  expect problems(
+    () => declared(bar, "food,nutrient,unit,per,amount,\nbar,sodium,mg,100 g,1,200\n")
+  ) == ["line 2: {split_message}"]
 }
 
 test "a weight isn't taken for a volume, or the reverse" {
   oil = "oil,sachet,10 g\noil,spoon,15 ml\noil,cup,16 spoon\noil,box,9 sachet\n"
-  expect problems(oil, "{header}oil,fat,100,g,100 g\noil,sodium,0,mg,1 cup\n") == [
+  expect problems(() => declared(oil, "{header}oil,fat,100,g,100 g\noil,sodium,0,mg,1 cup\n")) == [
     `line 2: fat: the amount is per weight, but the portion is a volume (portion "spoon")`,
     `line 3: sodium: the amount is per volume, but the portion is a weight (portion "sachet")`,
   ]
@@ -106,12 +99,12 @@ test "a weight isn't taken for a volume, or the reverse" {
 
 test "the first portion that lacks a rule is named" {
   milk = "milk,cup,240 ml\nmilk,churn,4 l\nmilk,tank,9 churn\nmilk,block,1 kg\n"
-  expect problems(milk, "{header}milk,vitamin D,1.25,mcg,100 ml\n")
+  expect problems(() => declared(milk, "{header}milk,vitamin D,1.25,mcg,100 ml\n"))
     == [`line 2: vitamin D: no range covers the amount (portion "churn")`]
 }
 
 test "a limit that suits a serving may be too high for a box" {
-  expect problems(bar, "{header}bar,fat,<0.5,g,100 g\n") == [
+  expect problems(() => declared(bar, "{header}bar,fat,<0.5,g,100 g\n")) == [
     "line 2: fat: amounts below the limit get different labels, "
       + `such as 0 g (0%) and 0.5 g (1%) (portion "box")`,
   ]

@@ -1,13 +1,27 @@
 // These tests run the real main on a simulated machine.
 import server/scenarios { CommandResult, run_command, start_command, write_file }
-import ./helpers { invisible_message, joined_message, lab_tables, one_number_advice }
+import ./helpers { invisible_message, joined_message, lab_tables, one_number_advice, split_message }
 
 const sample_tables: Str = embed "../examples/tables.txt"
 const sample_amounts: Str = embed "../examples/amounts.csv"
+const header = "food,nutrient,amount,unit\n"
+const lab_header = "food,nutrient,amount,unit,per\n"
 
 fn with_tool(scene: fn()) {
   files = [("tables", sample_tables), ("amounts", sample_amounts)]
   scenarios.run(main, autostart: false, files: files.map(x => (x.0, x.1.bytes)), scene)
+}
+
+// Runs the command on these tables, and on these rows of each sheet, below its usual header.
+fn run_on(tables: Str, version: Str, rows: Str, portions: Str? = none) -> CommandResult {
+  write_file("tables.txt", tables)
+  portion_rows = portions else return run_command("tables.txt {version}", input: "{header}{rows}")
+  write_file("portions.csv", "food,portion,size\n{portion_rows}")
+  run_command("--portions portions.csv tables.txt {version}", input: "{lab_header}{rows}")
+}
+
+fn printed(rows: Str) -> CommandResult {
+  CommandResult { stdout: "food,nutrient,declared,percent\n{rows}" }
 }
 
 fn refusal(exit_code: u8, messages: [Str]) -> CommandResult {
@@ -55,8 +69,7 @@ test "a split amount or a row with no food means no label at all" with scenarios
     expect run_command("tables 2020", input: sheet) == refusal(1, [
       "standard input: line 3: the food is missing",
       "standard input: line 4: salt: this version has no rules for the nutrient",
-      "standard input: line 5: there's text under the blank heading after amount, "
-        + "and a comma in the amount may be the cause",
+      "standard input: line 5: {split_message}",
     ])
   })
 }
@@ -98,34 +111,32 @@ const cased_tables = """
       reference none
   """
 
-fn run_cased(version: Str, rows: Str) -> CommandResult {
-  write_file("cased", cased_tables)
-  run_command("cased {version}", input: "food,nutrient,amount,unit\n{rows}")
-}
-
-fn printed(rows: Str) -> CommandResult {
-  CommandResult { stdout: "food,nutrient,declared,percent\n{rows}" }
-}
-
 test "a version is named with its exact case" with scenarios {
   with_tool(() => {
-    expect run_cased("Draft", "bar,Iron,1.5,mg") == printed("bar,Iron,2 mg,\n")
-    expect run_cased("draft", "bar,Iron,1.5,mg") == printed("bar,Iron,5 mg,\n")
-    expect run_cased("DRAFT", "bar,Iron,1.5,mg")
-      == refusal(1, [`cased: there's no version "DRAFT", only: Draft, draft`])
+    expect run_on(cased_tables, "Draft", "bar,Iron,1.5,mg") == printed("bar,Iron,2 mg,\n")
+    expect run_on(cased_tables, "draft", "bar,Iron,1.5,mg") == printed("bar,Iron,5 mg,\n")
+    expect run_on(cased_tables, "DRAFT", "bar,Iron,1.5,mg")
+      == refusal(1, [`tables.txt: there's no version "DRAFT", only: Draft, draft`])
   })
 }
 
 test "foods, nutrients, units and wording keep their case" with scenarios {
   with_tool(() => {
-    expect run_cased("Draft", "bar,Iron,1.5,mg\nbar,iron,1.5,Mg\nBar,iron,3,Mg\nBar,vitamin D,4,IU")
-      == printed("bar,Iron,2 mg,\nbar,iron,1 Mg,\nBar,iron,3 Mg,\nBar,vitamin D,10 IU,High\n")
+    expect run_on(
+      cased_tables,
+      "Draft",
+      "bar,Iron,1.5,mg\nbar,iron,1.5,Mg\nBar,iron,3,Mg\nBar,vitamin D,4,IU",
+    ) == printed("bar,Iron,2 mg,\nbar,iron,1 Mg,\nBar,iron,3 Mg,\nBar,vitamin D,10 IU,High\n")
   })
 }
 
 test "a nutrient or a unit in another case is refused" with scenarios {
   with_tool(() => {
-    expect run_cased("Draft", "a,IRON,1,mg\na,vitamin d,1,IU\nb,Iron,1,Mg\nb,vitamin D,1,iu")
+    expect run_on(
+      cased_tables,
+      "Draft",
+      "a,IRON,1,mg\na,vitamin d,1,IU\nb,Iron,1,Mg\nb,vitamin D,1,iu",
+    )
       == refusal(1, [
         "standard input: line 2: IRON: this version has no rules for the nutrient",
         "standard input: line 3: vitamin d: this version has no rules for the nutrient",
@@ -135,13 +146,10 @@ test "a nutrient or a unit in another case is refused" with scenarios {
   })
 }
 
-const lab_header = "food,nutrient,amount,unit,per\n"
-
 test "with no portions, units are converted" with scenarios {
   with_tool(() => {
-    write_file("lab", lab_tables)
     rows = "bar,fat,499.99,mg\nbar,sodium,0.1375,g\nbar,vitamin D,0.00245,mg\n"
-    expect run_command("lab 1", input: "food,nutrient,amount,unit\n{rows}")
+    expect run_on(lab_tables, "1", rows)
       == printed("bar,fat,0 g,0%\nbar,sodium,140 mg,6%\nbar,vitamin D,2.5 mcg,\n")
   })
 }
@@ -156,12 +164,6 @@ test "with no portions, a per column means no label at all" with scenarios {
   })
 }
 
-fn run_lab(portions: Str, rows: Str) -> CommandResult {
-  write_file("lab", lab_tables)
-  write_file("portions.csv", "food,portion,size\n{portions}")
-  run_command("--portions portions.csv lab 1", input: "{lab_header}{rows}")
-}
-
 test "lab results become a label for each portion" with scenarios {
   labels = """
     food,portion,nutrient,declared,percent
@@ -173,28 +175,32 @@ test "lab results become a label for each portion" with scenarios {
     """
   with_tool(() => {
     rows = "bar,fat,1.2,g,100 g\nbar,sodium,0.36,g,100 g\n"
-    expect run_lab("bar,serving,40 g\nbar,box,6 serving\n", rows)
+    expect run_on(lab_tables, "1", rows, "bar,serving,40 g\nbar,box,6 serving\n")
       == CommandResult { stdout: labels }
   })
 }
 
 test "a wrong lab result means no label at all" with scenarios {
   with_tool(() => {
-    expect run_lab("bar,serving,40 g\n", "bar,fat,1.2,g,100 g\nBar,sodium,360,mg,100 g\n")
-      == refusal(1, [`standard input: line 3: sodium: the food "Bar" has no portion`])
+    expect run_on(
+      lab_tables,
+      "1",
+      "bar,fat,1.2,g,100 g\nBar,sodium,360,mg,100 g\n",
+      "bar,serving,40 g\n",
+    ) == refusal(1, [`standard input: line 3: sodium: the food "Bar" has no portion`])
   })
 }
 
 test "a cup and a half isn't taken for half a cup" with scenarios {
   with_tool(() => {
     rice = "rice,cup,180 g\nrice,1/2 cup,90 g\nrice,bowl,1 1/2 cup\n"
-    expect run_lab(rice, "rice,fat,10,g,100 g\n") == refusal(1, [
+    expect run_on(lab_tables, "1", "rice,fat,10,g,100 g\n", rice) == refusal(1, [
       "portions.csv: line 4: bowl: expected a size above 0, such as 40 g or 6 serving, "
         + "but found \"1 1/2 cup\"; {one_number_advice}",
     ])
 
     rows = "rice,sodium,100,mg,100 g\nrice,fat,27,g,1 ½ cup\n"
-    expect run_lab("rice,cup,180 g\nrice,½ cup,90 g\n", rows) == refusal(1, [
+    expect run_on(lab_tables, "1", rows, "rice,cup,180 g\nrice,½ cup,90 g\n") == refusal(1, [
       "standard input: line 3: fat: expected per to be a size of this food, "
         + "such as 100 g or 1 serving, but found \"1 ½ cup\"; {one_number_advice}",
     ])
@@ -212,19 +218,23 @@ test "a portion whose name begins with a number gets its label" with scenarios {
     """
   rice = "rice,100 g,100 g\nrice,cup,180 g\nrice,1/2 cup,1/2 cup\nrice,bowl,3/2 cup\n"
   with_tool(() => {
-    expect run_lab("{rice}soup,can,400 g\n", "rice,fat,27,g,1.5 cup\n")
+    expect run_on(lab_tables, "1", "rice,fat,27,g,1.5 cup\n", "{rice}soup,can,400 g\n")
       == CommandResult { stdout: labels }
   })
 }
 
 test "an invisible character doesn't make another food" with scenarios {
-  (header, no_break) = ("food,nutrient,amount,unit\n", invisible_message("food", "00A0"))
+  no_break = invisible_message("food", "00A0")
   with_tool(() => {
     expect run_command("tables 2020", input: "{header}bar,fat,2,g\nbar\u{a0},fat,3,g\n")
       == refusal(1, ["standard input: line 3: fat: {no_break}"])
-    expect run_lab("bar,serving,40 g\nbar\u{a0},box,240 g\n", "bar,fat,12,g,100 g\n")
-      == refusal(1, ["portions.csv: line 3: {no_break}"])
-    expect run_command("lab 1", input: "{header}bar,fat,2,g\n\u{200e},sodium,100,mg\n")
+    expect run_on(
+      lab_tables,
+      "1",
+      "bar,fat,12,g,100 g\n",
+      "bar,serving,40 g\nbar\u{a0},box,240 g\n",
+    ) == refusal(1, ["portions.csv: line 3: {no_break}"])
+    expect run_on(lab_tables, "1", "bar,fat,2,g\n\u{200e},sodium,100,mg\n")
       == refusal(1, ["standard input: line 3: sodium: {invisible_message("food", "200E")}"])
   })
 }
@@ -250,43 +260,32 @@ const limit_tables = """
       percent any -> nearest 1 ties up
   """
 
-fn run_limits(rows: Str) -> CommandResult {
-  write_file("lab", limit_tables)
-  run_command("lab 1", input: "food,nutrient,amount,unit\n{rows}")
-}
-
 test "a result below a limit gets what the table gives for so small an amount" with scenarios {
   with_tool(() => {
-    expect run_limits("juice,fat,<0.1,g\njuice,sodium,<1,mg\nbar,fat,2.3,g\n")
+    expect run_on(limit_tables, "1", "juice,fat,<0.1,g\njuice,sodium,<1,mg\nbar,fat,2.3,g\n")
       == printed("juice,fat,0 g,0%\njuice,sodium,0 mg,0%\nbar,fat,2.5 g,3%\n")
-    expect run_limits("tea,fat,<0.5,g\ntea,fiber,< 1/4,g\nmilk,fat,0.5,g\n")
+    expect run_on(limit_tables, "1", "tea,fat,<0.5,g\ntea,fiber,< 1/4,g\nmilk,fat,0.5,g\n")
       == printed("tea,fat,0 g,0%\ntea,fiber,less than 1 g,4%\nmilk,fat,0.5 g,1%\n")
-    expect run_limits("tea,fat,<200,mg\ntea,sodium,<0.002,g\ntea,vitamin D,<0.01,\u{b5}g\n")
-      == printed("tea,fat,0 g,0%\ntea,sodium,0 mg,0%\ntea,vitamin D,0.0 mcg,\n")
+    expect run_on(
+      limit_tables,
+      "1",
+      "tea,fat,<200,mg\ntea,sodium,<0.002,g\ntea,vitamin D,<0.01,\u{b5}g\n",
+    ) == printed("tea,fat,0 g,0%\ntea,sodium,0 mg,0%\ntea,vitamin D,0.0 mcg,\n")
   })
 }
 
 test "a limit that's invalid or too high for one label means no label at all" with scenarios {
   not_amount = "sodium: expected an amount such as 2.5, 10/3 or <0.1, but found"
   with_tool(() => {
-    expect run_limits("tea,fat,<0.1,g\ntea,sodium,<0,mg\n")
+    expect run_on(limit_tables, "1", "tea,fat,<0.1,g\ntea,sodium,<0,mg\n")
       == refusal(1, ["standard input: line 3: {not_amount} \"<0\""])
-    expect run_limits("tea,fat,<0.1,g\ntea,fiber,<0.1,g\ntea,sodium,<=1,mg\n")
+    expect run_on(limit_tables, "1", "tea,fat,<0.1,g\ntea,fiber,<0.1,g\ntea,sodium,<=1,mg\n")
       == refusal(1, ["standard input: line 4: {not_amount} \"<=1\""])
-    expect run_limits("tea,fat,<0.6,g\n") == refusal(1, [
+    expect run_on(limit_tables, "1", "tea,fat,<0.6,g\n") == refusal(1, [
       "standard input: line 2: fat: amounts below the limit get different labels, "
         + "such as 0 g (0%) and 0.5 g (1%)",
     ])
   })
-}
-
-fn run_limits_in_portions(rows: Str) -> CommandResult {
-  write_file("lab", limit_tables)
-  write_file(
-    "sizes",
-    "food,portion,size\nbar,serving,40 g\nbar,box,6 serving\njuice,glass,240 mL\n",
-  )
-  run_command("--portions sizes lab 1", input: "{lab_header}{rows}")
 }
 
 test "a limit is scaled to each portion, and per can't be one" with scenarios {
@@ -302,12 +301,14 @@ test "a limit is scaled to each portion, and per can't be one" with scenarios {
     """
   rows = "bar,fat,<0.1,g,100 g\nbar,sodium,0.36,g,100 g\n"
     + "juice,sodium,<10,mg,1 L\njuice,fiber,<0.2,g,100 mL\n"
+  sizes = "bar,serving,40 g\nbar,box,6 serving\njuice,glass,240 mL\n"
   with_tool(() => {
-    expect run_limits_in_portions(rows) == CommandResult { stdout: labels }
-    expect run_limits_in_portions("bar,fat,<0.1,g,100 g\nbar,sodium,1,mg,<100 g\n") == refusal(1, [
-      "standard input: line 3: sodium: expected per to be a size of this food, "
-        + `such as 100 g or 1 serving, but found "<100 g"`,
-    ])
+    expect run_on(limit_tables, "1", rows, sizes) == CommandResult { stdout: labels }
+    expect run_on(limit_tables, "1", "bar,fat,<0.1,g,100 g\nbar,sodium,1,mg,<100 g\n", sizes)
+      == refusal(1, [
+        "standard input: line 3: sodium: expected per to be a size of this food, "
+          + `such as 100 g or 1 serving, but found "<100 g"`,
+      ])
   })
 }
 
@@ -317,8 +318,9 @@ test "wrong portions are listed under their file's name, and the amounts aren't 
     `portions.csv: line 2: box: "serving" isn't g, kg, ml, mL, l, L or an earlier portion of this food`,
   ])
   with_tool(() => {
-    expect run_lab("bar,box,6 serving\nbar,serving,40 g\n", "bar,salt,x,g,\n") == refused
-    expect run_command("lab 1 missing --portions portions.csv") == refused
+    expect run_on(lab_tables, "1", "bar,salt,x,g,\n", "bar,box,6 serving\nbar,serving,40 g\n")
+      == refused
+    expect run_command("tables.txt 1 missing --portions portions.csv") == refused
   })
 }
 

@@ -1,8 +1,8 @@
 // Compares the library, from table text to printed sheet, with a slow model that shares no code
 // with it. The model's tables count in hundredths, and it rounds by walking through the multiples.
+import ./helpers { wrong_lines }
 import ./lab_sheets
 import ./portion_file
-import ./portions { Portions }
 import ./problems { Refused }
 import ./sheets
 import ./table_file
@@ -390,11 +390,6 @@ fn sheet_text(rows: [ModelRow], layout: Layout) -> Text {
   lines.join("\n")
 }
 
-fn wrong_lines(version: Version, sheet: Str) -> List<Int> {
-  _ = sheets.declare(version, sheet) catch e { return e.problems.map(problem => problem.line) }
-  []
-}
-
 test "a sheet of several nutrients matches the model" (
   named: ModelVersion,
   other: ModelNutrient,
@@ -412,7 +407,7 @@ test "a sheet of several nutrients matches the model" (
     }
   }
 
-  expect wrong_lines(tables.version("B"), sheet_text(rows, layout)) == wrong
+  expect wrong_lines(() => sheets.declare(tables.version("B"), sheet_text(rows, layout))) == wrong
 
   // Once the wrong rows are taken out, the rest are declared.
   expect sheets.declare(tables.version("B"), sheet_text(right_rows, layout)) == output
@@ -506,16 +501,12 @@ fn portions_text(portions: [ModelPortion]) -> Text {
 }
 
 test "a file's wrong portions match the model" (portions: ModelPortions) {
-  var wrong = List<Int>(), listed = List<Int>()
+  var wrong = List<Int>()
   for at, portion in portions {
     if not portion.is_right(portions[..at]) { wrong.push(at + 2) }
   }
 
-  _ = portion_file.read(portions_text(portions)) catch e {
-    listed = e.problems.map(problem => problem.line)
-  }
-
-  expect listed == wrong
+  expect wrong_lines(() => portion_file.read(portions_text(portions))) == wrong
 }
 
 // The version lacks salt. Returns the row's line for the portion, or none if it can't have one.
@@ -570,12 +561,13 @@ fn expect_labels(nutrients: [ModelNutrient], drawn: [ModelPortion], rows: [LabRo
   for at, row in rows {
     own = List.filled_by(portions.size, n => n).filter(n => portions[n].food == row.food)
     suits = not own.is_empty() and own.all(n => row.print(nutrients, portions, n) is not none)
-    expect refused_lines(version, given, [row]).is_empty() == suits
+    expect wrong_lines(() => lab_sheets.declare(version, given, results_text([row]))).is_empty()
+      == suits
     if not suits or rows[..at].any(other => other.repeats(row)) { wrong.push(at + 2) }
     if suits and not right_rows.any(other => other.repeats(row)) { right_rows.push(row) }
   }
 
-  expect refused_lines(version, given, rows) == wrong
+  expect wrong_lines(() => lab_sheets.declare(version, given, results_text(rows))) == wrong
 
   var output = "food,portion,nutrient,declared,percent\n"
   for at, portion in portions {
@@ -588,11 +580,3 @@ fn expect_labels(nutrients: [ModelNutrient], drawn: [ModelPortion], rows: [LabRo
 }
 
 fn LabRow.repeats(self, other: LabRow) -> Bool { @food == other.food and @name == other.name }
-
-fn refused_lines(version: Version, portions: Portions, rows: [LabRow]) -> List<Int> {
-  _ = lab_sheets.declare(version, portions, results_text(rows)) catch e {
-    return e.problems.map(problem => problem.line)
-  }
-
-  []
-}

@@ -1,18 +1,9 @@
 import csv
-import ./helpers { food_size, invisible_message, joined_message, one_number_advice }
-import ./sizes { FoodSize }
+import ./helpers {
+  food_size, invisible_message, is_size, joined_message, one_number_advice, problems,
+}
 
 const header = "food,portion,size\n"
-
-fn problems(file: Str) -> List<Text> {
-  _ = read(file) catch refused { return refused.problems.map(problem => "{problem}") }
-  []
-}
-
-fn is_size(size: FoodSize?, expected: Str) -> Bool {
-  wanted = food_size(expected)
-  size?.dimension == wanted.dimension and size?.quantity.compare(wanted.quantity) == 0
-}
 
 fn unknown(measure: Str) -> Text {
   "\"{measure}\" isn't g, kg, ml, mL, l, L or an earlier portion of this food"
@@ -23,21 +14,22 @@ test "portions keep their order, and are measured in their own food's earlier on
   portions = read("{header}{rows}")
   expect portions.list.map(portion => "{portion.food}: {portion.name}")
     == ["pie: whole pie", "soup: whole pie", "pie: slice", "pie: mg"]
-  for at, size in ["900 g", "2000 ml", "900/7 g", "450 g"] {
-    expect is_size(portions.list[at].size, size)
-  }
+  expect is_size(portions.list[0].size, "900", :weight)
+  expect is_size(portions.list[1].size, "2000", :volume)
+  expect is_size(portions.list[2].size, "900/7", :weight)
+  expect is_size(portions.list[3].size, "450", :weight)
 
-  expect is_size(portions.read_size("soup", "0.25 whole pie"), "500 ml")
-  expect is_size(portions.read_size("cake", "100 g"), "100 g")
+  expect is_size(portions.read_size("soup", "0.25 whole pie"), "500", :volume)
+  expect is_size(portions.read_size("cake", "100 g"), "100", :weight)
   expect portions.read_size("soup", each("1 slice", "1 Whole pie", "1 whole  pie")) is none
 }
 
 test "the file is laid out as a sheet of amounts is" {
   portions = read("\u{feff},\r\n Size,,Amount,,PORTION,Food\r\n\r\n 40 g ,a,b,c, serving ,bar\r\n")
-  expect portions.list.size == 1 and is_size(portions.read_size("bar", "1 serving"), "40 g")
+  expect portions.list.size == 1 and is_size(portions.read_size("bar", "1 serving"), "40", :weight)
   expect read(header).list.is_empty()
-  expect problems("\nfood,portion\n") == ["line 2: there's no size column"]
-  expect problems("food,portion,size,Size\n")
+  expect problems(() => read("\nfood,portion\n")) == ["line 2: there's no size column"]
+  expect problems(() => read("food,portion,size,Size\n"))
     == ["line 1: {csv.ErrorKind.duplicate_column.message()}"]
 }
 
@@ -54,7 +46,7 @@ test "every wrong row is listed once, in order" {
     "bar,a\"b,1 g",
     "bar,,",
   ]
-  expect problems("{header}{rows.join("\n")}") == [
+  expect problems(() => read("{header}{rows.join("\n")}")) == [
     "line 3: the food is missing",
     "line 4: the portion is missing",
     "line 5: serving: this food already has this portion",
@@ -68,24 +60,25 @@ test "every wrong row is listed once, in order" {
 
 test "a portion isn't measured in itself, in a later one or in another food's" {
   rows = each("bar,box,6 box", "bar,box,6 bite\nbar,bite,4 g", "bar,box,6 slice")
-  found = problems("{header}pie,slice,90 g\n{rows}")
+  found = problems(() => read("{header}pie,slice,90 g\n{rows}"))
   expect found.size == 1 and found[0].starts_with("line 3: box: ")
 }
 
 test "a wrong row still names its portion" {
-  expect problems("{header}bar,serving,40 oz\nbar,box,6 serving\nbar,case,2 box\nbar,serving,40 g")
-    == ["line 2: serving: {unknown("oz")}", "line 5: serving: this food already has this portion"]
+  expect problems(
+    () => read("{header}bar,serving,40 oz\nbar,box,6 serving\nbar,case,2 box\nbar,serving,40 g")
+  ) == ["line 2: serving: {unknown("oz")}", "line 5: serving: this food already has this portion"]
 }
 
 test "a comma in a size doesn't pass for a smaller one" {
-  expect problems("food,portion,size,\nbar,serving,1,5 g\n")
+  expect problems(() => read("food,portion,size,\nbar,serving,1,5 g\n"))
     == [`line 2: serving: expected a size above 0, such as 40 g or 6 serving, but found "1"`]
 }
 
 test "a measure can't begin with a number, whether or not a portion has that name" {
   size =
     each("4 6-pack", "1 100 g", "0 1/2 cup", "1  .5 g", "1 0", "1 9", "1 ¼", "1 ¾", "1 ⅐", "1 ⅞")
-  expect problems("{header}cola,6-pack,2 l\ncola,case,{size}\n") == [
+  expect problems(() => read("{header}cola,6-pack,2 l\ncola,case,{size}\n")) == [
     "line 3: case: expected a size above 0, such as 40 g or 6 serving, "
       + "but found \"{size}\"; {one_number_advice}",
   ]
@@ -93,11 +86,15 @@ test "a measure can't begin with a number, whether or not a portion has that nam
 
 test "a measure may begin with any other character, and have a number later" {
   name = "{each("-", "/", ":", "»", "¿", "\u{214f}", "\u{215f}", "no. ")}6 pack"
-  expect is_size(read("{header}cola,{name},2 l\ncola,case,4 {name}\n").list[1].size, "8 l")
+  expect is_size(
+    read("{header}cola,{name},2 l\ncola,case,4 {name}\n").list[1].size,
+    "8000",
+    :volume,
+  )
 }
 
 test "ditto marks don't swallow a portion" {
-  expect problems("food,portion,size,note\nbar,serving,40 g,\"\nbar,box,240 g,\"\n")
+  expect problems(() => read("food,portion,size,note\nbar,serving,40 g,\"\nbar,box,240 g,\"\n"))
     == ["line 2: {joined_message}"]
 }
 
@@ -111,7 +108,7 @@ test "a name with an invisible end is listed once, and a blank one is just missi
     "oat\u{a0}bar,big\u{200e}box,1 g",
     "oat\u{a0}bar,case,2 bigbox",
   ]
-  expect problems("{header}{rows.join("\n")}") == [
+  expect problems(() => read("{header}{rows.join("\n")}")) == [
     "line 2: {invisible_message("portion", "200B")}",
     "line 3: {invisible_message("food", "00A0")}",
     "line 4: the portion is missing",

@@ -1,13 +1,10 @@
-import ./helpers { fraction, food_size }
-
-fn is_size(text: Str, quantity: Str, dimension: Dimension) -> Bool {
-  size = food_size(text)
-  size.quantity.compare(fraction(quantity)) == 0 and size.dimension == dimension
-}
+import ./helpers { is_size }
 
 test "a size is read exactly, in grams or milliliters" {
-  expect is_size(each("40 g", "40   g", "0.04 kg", ".04 kg", "1/25 kg", "4/0.1 g"), "40", :weight)
-  expect is_size(each("1000/3 ml", "1000/3 mL", "1/3 l", "1/3 L"), "1000/3", :volume)
+  weight = each("40 g", "40   g", "0.04 kg", ".04 kg", "1/25 kg", "4/0.1 g")
+  volume = each("1000/3 ml", "1000/3 mL", "1/3 l", "1/3 L")
+  expect is_size(FoodSize.read(weight), "40", :weight)
+  expect is_size(FoodSize.read(volume), "1000/3", :volume)
 }
 
 test "a size needs a number above 0" {
