@@ -346,3 +346,102 @@ test "lost output exits with 3" with scenarios {
     expect process.wait_for_exit(1m) == 3
   })
 }
+
+// These versions differ in their ties, their basis and their nutrients.
+const old_and_new = """
+  version old
+    nutrient fat in g
+      amount below 0.5 -> fixed 0
+      amount from 0.5 -> nearest 0.5 ties down
+      reference 50 g basis declared
+      percent any -> down to 1
+    nutrient fiber in g
+      amount below 1 -> say "less than 1 g"
+      amount from 1 -> up to 1
+      reference 25 g basis declared
+      percent any -> nearest 1 ties up
+  version new
+    nutrient fat in g
+      amount below 0.5 -> fixed 0
+      amount from 0.5 -> nearest 0.5 ties even trim
+      reference 50 g basis exact
+      percent below 2 -> say "less than 2%"
+      percent from 2 -> nearest 1 ties even
+
+  """
+
+test "each version has its own ties and basis, however the sheet was saved" with scenarios {
+  rows = "b,fat,2.75,g\nc,fat,10/3,g\nd,fat,0.49,g\n"
+  soup = `"soup, ""hot"""`
+  saved = "\u{feff}{header}{soup},fat,2.25,g\n{rows}".replace("\n", "\r\n")
+  with_tool(() => {
+    write_file("tables.txt", old_and_new)
+    write_file("amounts.csv", "{header}a,fat,2.25,g\n{rows}")
+    expect run_command("tables.txt old amounts.csv")
+      == printed("a,fat,2.0 g,4%\nb,fat,2.5 g,5%\nc,fat,3.5 g,7%\nd,fat,0 g,0%\n")
+    expect run_command("tables.txt new", input: saved)
+      == printed("{soup},fat,2 g,4%\nb,fat,3 g,6%\nc,fat,3.5 g,7%\nd,fat,0 g,less than 2%\n")
+  })
+}
+
+test "wording with no number has no percentage on the declared basis" with scenarios {
+  with_tool(() => {
+    expect run_on(old_and_new, "old", "bar,fat,2,g\nbar,fiber,0.7,g\n") == refusal(1, [
+      "standard input: line 3: fiber: the percentage is based on the declared amount, "
+        + "but its wording has no number",
+    ])
+  })
+}
+
+test "a mistake in another version refuses the tables" with scenarios {
+  with_tool(() => {
+    expect run_on("{old_and_new}    percent through 2 -> fixed 0\n", "old", "bar,fat,2,g\n")
+      == refusal(1, ["tables.txt: line 19: this range overlaps an earlier one"])
+  })
+}
+
+test "a limit that's too high for one portion names that portion" with scenarios {
+  portions = "bar,serving,40 g\nbar,box,6 serving\n"
+  with_tool(() => {
+    expect run_on(old_and_new, "old", "bar,fat,<0.25,g,100 g\n", portions) == refusal(1, [
+      "standard input: line 2: fat: amounts below the limit get different labels, "
+        + `such as 0 g (0%) and 0.5 g (1%) (portion "box")`,
+    ])
+  })
+}
+
+test "a lab result can repeat one whose amount was split" with scenarios {
+  sheet = "food,nutrient,unit,per,amount,\nbar,fat,g,100 g,1,5\nbar,fat,g,100 g,1.5,\n"
+  with_tool(() => {
+    write_file("tables.txt", old_and_new)
+    write_file("portions.csv", "food,portion,size\nbar,serving,40 g\n")
+    expect run_command("--portions portions.csv tables.txt old", input: sheet) == refusal(1, [
+      "standard input: line 2: {split_message}",
+      "standard input: line 3: fat: this food already has an amount for it",
+    ])
+  })
+}
+
+test "the rules for per and split amounts don't apply to a portions file" with scenarios {
+  sheet = "{lab_header}bar,fat,12,g,100 g\n"
+  labels = "food,portion,nutrient,declared,percent\nbar,serving,fat,5.0 g,10%\n"
+  with_tool(() => {
+    write_file("tables.txt", old_and_new)
+    write_file("portions.csv", "food,portion,size,amount,,per\nbar,serving,40 g,1,200,100 g\n")
+    expect run_command("--portions portions.csv tables.txt old", input: sheet)
+      == CommandResult { stdout: labels }
+  })
+}
+
+test "a wrong portion can be repeated, and is listed before the amounts are opened" with scenarios {
+  portions = "food,portion,size\nbar,serving,40 oz\nbar,box,6 serving\nbar,serving,40 g\n"
+  with_tool(() => {
+    write_file("tables.txt", old_and_new)
+    write_file("portions.csv", portions)
+    expect run_command("--portions portions.csv tables.txt old missing.csv") == refusal(1, [
+      `portions.csv: line 2: serving: "oz" isn't g, kg, ml, mL, l, L `
+        + "or an earlier portion of this food",
+      "portions.csv: line 4: serving: this food already has this portion",
+    ])
+  })
+}

@@ -70,6 +70,18 @@ test "a wrong row still names its portion" {
   ) == ["line 2: serving: {unknown("oz")}", "line 5: serving: this food already has this portion"]
 }
 
+test "a portion isn't measured in itself or in a later one after a wrong row either" {
+  rows = "bar,crumb,0 g\nbar,box,6 box\nbar,case,2 bite\nbar,bite,4 g\n"
+  expect problems(() => read("{header}{rows}"))[1..]
+    == ["line 3: box: {unknown("box")}", "line 4: case: {unknown("bite")}"]
+}
+
+test "a portion with the name of a unit is listed for that, and not as a repeat" {
+  message = "kg: a portion can't have the name of a unit"
+  expect problems(() => read("{header}bar,kg,1 kg\nbar,kg,x\n"))
+    == ["line 2: {message}", "line 3: {message}"]
+}
+
 test "a comma in a size doesn't pass for a smaller one" {
   expect problems(() => read("food,portion,size,\nbar,serving,1,5 g\n"))
     == [`line 2: serving: expected a size above 0, such as 40 g or 6 serving, but found "1"`]
