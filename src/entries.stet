@@ -3,8 +3,8 @@ import csv
 import system
 import ./problems { Problem }
 import ./sheet_layout {
-  Row, bytes_of, headings_of, holds_a_row, is_blank, is_each_new, is_text_at, is_well_formed,
-  rows_in, rows_of, without_blanks,
+  Row, bytes_of, headings_of, holds_a_row, is_blank_row, is_each_new, is_text_at, is_well_formed,
+  rows_in, rows_of, without_blank_rows,
 }
 
 // A row's cells in the columns that were asked for, in that order.
@@ -53,7 +53,7 @@ spec fn Entries.has_no_slip(self, cells: [List<u8>]) -> Bool {
 }
 
 spec fn unread(reader: csv.Reader) -> List<List<List<u8>>> {
-  without_blanks(csv.table_of(reader.remaining(), ','))
+  without_blank_rows(csv.table_of(reader.remaining(), ','))
 }
 
 // The reader knows of no header, since it would take a blank row for one.
@@ -101,11 +101,11 @@ pub fn Entries.of(sheet: Str, names: [Text]) -> Entries fails Problem {
   prove every name in bytes_of(names) { headings_of(sheet).has(name) }
   prove names.has("amount") == bytes_of(names).has("amount".bytes)
   prove is_each_new(headings_of(sheet))
-  prove unread(reader) == without_blanks(sheet_layout.table_of(sheet))[1..]
+  prove unread(reader) == without_blank_rows(sheet_layout.table_of(sheet))[1..]
   prove rows_in(unread(reader), columns) == rows_of(sheet, bytes_of(names))
   prove every at, cells in unread(reader) {
     is_text_at(cells, columns[0])
-      == not sheet_layout.is_spaces(rows_of(sheet, bytes_of(names))[at].food())
+      == not sheet_layout.is_blank_text(rows_of(sheet, bytes_of(names))[at].food())
   }
 
   prove (names.has("amount") and sheet_layout.has_split_amount(sheet))
@@ -180,7 +180,7 @@ fn next_cells(edit reader: csv.Reader) -> List<Text>? {
     proof sheet_layout.split_off_first(rows[0], rows[1..])
     cells: List<Text> = reader.row.map(cell => cell.trim())
     prove every at, cell in cells { cell == rows[0][at].trim() }
-    prove cells.all(cell => cell.is_empty()) == is_blank(rows[0])
+    prove cells.all(cell => cell.is_empty()) == is_blank_row(rows[0])
     if not cells.all(cell => cell.is_empty()) { return cells }
   }
 }

@@ -1,7 +1,7 @@
 // Numbers that are 0 or more, of any size and precision. Nothing here rounds.
 import big { Nat }
 import system
-import ./notation { amount_value, numeral_value, starts_plainly }
+import ./notation { fraction_value, numeral_value, starts_plainly }
 
 // A number in decimal notation. 2.50 has the digits 250, and 2 places.
 pub data Numeral { digits: Nat, places: Size }
@@ -83,8 +83,8 @@ pub fn Fraction.whole(number: u64) -> Fraction {
 
 // Reads a numeral, or one numeral divided by another, such as 12.5/3.
 pub fn Fraction.read(text: Str) -> Fraction? {
-  // Every amount is read as exactly what it says, and any other text is refused.
-  claim result?.value() == amount_value(text)
+  // Every number is read as exactly what it says, and any other text is refused.
+  claim result?.value() == fraction_value(text)
 
   (before_slash, after_slash) = text.cut('/')
   dividend = try Numeral.read(before_slash)

@@ -3,7 +3,7 @@ import ./exact { Fraction, Numeral }
 import ./problems { Problem, Refused }
 import ./ranges { Boundary, Range }
 import ./rounding { Rounding }
-import ./scales { Row, Rule, Scale }
+import ./scales { Tier, Rule, Scale }
 import ./sizes { Dimension, FoodSize }
 
 pub fn numeral(text: Str) -> Numeral { Numeral.read(text) else panic("not a numeral") }
@@ -35,19 +35,19 @@ pub fn nearest(step: Str) -> Rule {
   :round(Rounding { step: numeral(step), direction: :nearest(:up) }, :kept)
 }
 
-// A row for the numbers from `low` up to, but not including, `high`.
-pub fn row(low: Str, high: Str, take rule: Rule) -> Row {
+// A tier for the numbers from `low` up to, but not including, `high`.
+pub fn tier(low: Str, high: Str, take rule: Rule) -> Tier {
   range = Range {
     low: Boundary { at: fraction(low), is_included: true },
     high: Boundary { at: fraction(high), is_included: false },
   }
 
-  Row { range, rule }
+  Tier { range, rule }
 }
 
-pub fn scale_of(rows: [Row]) -> Scale {
+pub fn scale_of(tiers: [Tier]) -> Scale {
   var scale = Scale.new()
-  for each_row in rows { scale.add(each_row) }
+  for each_tier in tiers { scale.add(each_tier) }
   scale
 }
 

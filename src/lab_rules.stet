@@ -1,6 +1,6 @@
 // What a version and some portions make of a sheet of lab results, for claims. None of it is built.
 import ./exact { Ratio }
-import ./notation { result_value }
+import ./notation { amount_value }
 import ./portion_rules { size_among }
 import ./portions { Portion }
 import ./sheet_layout {
@@ -47,7 +47,7 @@ pub spec fn suits_portions(version: Version, portions: [Portion], row: Row) -> B
 // Exactly amount × the portion's size ÷ per. It's none if the amount or `per` is invalid, or if
 // just one of the two sizes is a weight.
 pub spec fn quantity_in(portion: Portion, portions: [Portion], row: Row) -> Ratio? {
-  amount = try result_value(amount_in(row))
+  amount = try amount_value(amount_in(row))
   per = try size_among(portions, row.food(), per_in(row))
   if per.dimension != portion.size.dimension { return none }
   amount.times(portion.size.quantity.value()).over(per.quantity)

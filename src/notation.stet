@@ -24,7 +24,7 @@ pub spec fn numeral_value(text: [u8]) -> Ratio? {
 }
 
 // A numeral, or one numeral divided by another that isn't 0. It's none for any other text.
-pub spec fn amount_value(text: [u8]) -> Ratio? {
+pub spec fn fraction_value(text: [u8]) -> Ratio? {
   (before_slash, after_slash) = text.cut('/')
   dividend = try numeral_value(before_slash)
   divisor_text = after_slash else return dividend
@@ -36,10 +36,11 @@ pub spec fn amount_value(text: [u8]) -> Ratio? {
 // Whether an amount's cell says that the food has less than its number.
 pub spec fn is_limit_text(text: [u8]) -> Bool { text.size > 0 and text[0] == '<' }
 
-// The number of an amount, or of <, any spaces and an amount above 0. It's none for any other text.
-pub spec fn result_value(text: [u8]) -> Ratio? {
-  if not is_limit_text(text) { return amount_value(text) }
-  limit = try amount_value(text[1..].trim_start_chars(" "))
+// The number in an amount's cell, which is a fraction, or <, any spaces and a fraction above 0.
+// It's none for any other text.
+pub spec fn amount_value(text: [u8]) -> Ratio? {
+  if not is_limit_text(text) { return fraction_value(text) }
+  limit = try fraction_value(text[1..].trim_start_chars(" "))
   if limit.top > 0 { limit } else { none }
 }
 
@@ -63,7 +64,7 @@ pub spec data SizeParts { count: Ratio, measure: List<u8> }
 // for any other text.
 pub spec fn size_parts(text: [u8]) -> SizeParts? {
   (number, rest) = text.cut(' ')
-  count = try amount_value(number)
+  count = try fraction_value(number)
   measure = (try rest).trim_start_chars(" ")
   if count.top == 0 or starts_as_number(measure) { return none }
   SizeParts { count, measure }

@@ -1,7 +1,7 @@
 // One nutrient's rules in one version, and the values that they declare for an amount.
 import ./exact { Fraction, Numeral, Ratio }
 import ./figures { Figure }
-import ./notation { converted_value, is_limit_text, result_value }
+import ./notation { converted_value, is_limit_text, amount_value }
 import ./sameness
 import ./scales { Scale }
 import ./sizes { Dimension, FoodSize }
@@ -59,7 +59,7 @@ pub MixedSizes is Shown {
 // Reads a number such as 2.5 or 10/3, or a limit above 0 such as <0.1 or < 1/4.
 pub fn Amount.read(text: Str, unit: Str) -> Amount? {
   // A limit is never taken for an exact amount, or the reverse, and any other text is refused.
-  claim result?.quantity.value() == result_value(text)
+  claim result?.quantity.value() == amount_value(text)
   claim if result is some(amount) {
     amount.is_limit == is_limit_text(text) and amount.unit == unit
   }

@@ -1,14 +1,14 @@
 import ./figures { Wording }
-import ./helpers { food_size, fraction, nearest, numeral, row, scale_of }
+import ./helpers { food_size, fraction, nearest, numeral, tier, scale_of }
 import ./table_file
 
 fn fiber(basis: Basis, reference: Str = "30") -> Nutrient {
   amounts = scale_of([
-    row("0", "0.5", :say(Wording { text: "a trace" })),
-    row("0.5", "1", :say(Wording { text: "less than 1 g", counts_as: numeral("1") })),
-    row("1", "1000", nearest("1")),
+    tier("0", "0.5", :say(Wording { text: "a trace" })),
+    tier("0.5", "1", :say(Wording { text: "less than 1 g", counts_as: numeral("1") })),
+    tier("1", "1000", nearest("1")),
   ])
-  percents = scale_of([row("0", "50", nearest("1")), row("50", "200", nearest("20"))])
+  percents = scale_of([tier("0", "50", nearest("1")), tier("50", "200", nearest("20"))])
   daily_value = DailyValue { reference: numeral(reference), basis, percents }
   Nutrient { unit: "g", amounts, daily_value }
 }

@@ -1,7 +1,7 @@
 // What a file of portions says, for claims. None of this is built.
 import ./notation { size_parts, unit_extent }
 import ./portions { Portion }
-import ./sheet_layout { Row, has_invisible_end, is_spaces, is_well_formed, lists, rows_of }
+import ./sheet_layout { Row, has_invisible_end, is_blank_text, is_well_formed, lists, rows_of }
 import ./sizes { Extent }
 
 pub spec fn portion_headings() -> List<List<u8>> { ["food".bytes, "portion".bytes, "size".bytes] }
@@ -24,7 +24,7 @@ pub spec fn are_right(rows: [Row]) -> Bool {
 
 pub spec fn is_right_after(earlier: [Row], row: Row) -> Bool {
   size = size_parts(size_in(row)) else return false
-  not is_spaces(row.name())
+  not is_blank_text(row.name())
     and not has_invisible_end(row.food())
     and not has_invisible_end(row.name())
     and unit_extent(row.name()) is none

@@ -15,7 +15,8 @@ pub spec fn is_same_quantity(a: Ratio, a_unit: [u8], b: Ratio, b_unit: [u8]) -> 
     and a.times(a_weight).equals(b.times(b_weight))
 }
 
-pub spec fn are_same(a: Amount, b: Amount) -> Bool {
+// Whether they have the same quantity, and both are exact or both are limits.
+pub spec fn are_same_amount(a: Amount, b: Amount) -> Bool {
   is_same_quantity(a.quantity.value(), a.unit, b.quantity.value(), b.unit)
     and a.is_limit == b.is_limit
 }
@@ -40,7 +41,7 @@ pub proof fn same_result_has_same_quantity(
 
   claim if a.in_portion(a_per, a_portion) returns first
       and b.in_portion(b_per, b_portion) returns second {
-    are_same(first, second)
+    are_same_amount(first, second)
   }
 
   (x, y) = (
@@ -67,7 +68,7 @@ pub proof fn same_result_has_same_quantity(
 
 // Two ways to write one quantity are both refused, or both get the same values.
 pub proof fn same_quantity_has_same_label(nutrient: Nutrient, a: Amount, b: Amount) {
-  require are_same(a, b)
+  require are_same_amount(a, b)
 
   claim nutrient.covers(a) == nutrient.covers(b)
   claim every first: Declaration {
@@ -118,7 +119,7 @@ proof fn values_are_unique(nutrient: Nutrient, exact: Ratio) {
 }
 
 proof fn limits_are_alike(nutrient: Nutrient, a: Ratio, b: Ratio) {
-  require are_equal(a, b)
+  require are_same_number(a, b)
 
   claim gives_at_most_one(nutrient, Ratio { top: 0, bottom: 1 })
   claim every values: Declaration {
@@ -138,7 +139,8 @@ proof fn regroup(amount: Ratio, per: Ratio, size: Ratio, weight: Ratio) {
   claim amount.over(per).times(weight).times(size) == amount.times(size).over(per).times(weight)
 }
 
-pub spec fn are_equal(a: Ratio, b: Ratio) -> Bool {
+// Whether they're two ways to write one number that's 0 or more.
+pub spec fn are_same_number(a: Ratio, b: Ratio) -> Bool {
   a.top >= 0 and a.bottom > 0 and b.bottom > 0 and a.equals(b)
 }
 
@@ -146,7 +148,7 @@ proof fn converts_alike(a: Ratio, a_unit: [u8], b: Ratio, b_unit: [u8], unit: [u
   require a.top >= 0, a.bottom > 0, b.bottom > 0, is_same_quantity(a, a_unit, b, b_unit)
 
   claim match (converted_value(a, a_unit, unit), converted_value(b, b_unit, unit)) {
-    (some(x), some(y)) => are_equal(x, y)
+    (some(x), some(y)) => are_same_number(x, y)
     (none, none) => true
     else => false
   }
@@ -161,7 +163,7 @@ pub spec fn treats_alike(scale: Scale, a: Ratio, b: Ratio) -> Bool {
 }
 
 proof fn percents_are_alike(daily: DailyValue, a: Ratio, b: Ratio) {
-  require are_equal(a, b)
+  require are_same_number(a, b)
 
   claim every declared: Figure {
     match (daily.exact_percent(a, declared), daily.exact_percent(b, declared)) {
@@ -177,25 +179,25 @@ proof fn percents_are_alike(daily: DailyValue, a: Ratio, b: Ratio) {
 }
 
 pub proof fn scale_is_alike(scale: Scale, a: Ratio, b: Ratio) {
-  require are_equal(a, b)
+  require are_same_number(a, b)
 
   claim treats_alike(scale, a, b)
 
-  prove every row in scale.rows { row.range.covers(a) == row.range.covers(b) }
+  prove every tier in scale.tiers { tier.range.covers(a) == tier.range.covers(b) }
 
-  prove every row in scale.rows {
+  prove every tier in scale.tiers {
     every first: Figure {
       every second: Figure {
-        if row.rule.gives(a, first) and row.rule.gives(b, second) { first == second }
+        if tier.rule.gives(a, first) and tier.rule.gives(b, second) { first == second }
       }
     }
   } by {
-    rule_is_alike(row.rule, a, b)
+    rule_is_alike(tier.rule, a, b)
   }
 }
 
 proof fn rule_is_alike(rule: Rule, a: Ratio, b: Ratio) {
-  require are_equal(a, b)
+  require are_same_number(a, b)
 
   claim every first: Figure {
     every second: Figure {

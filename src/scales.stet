@@ -7,18 +7,19 @@ import ./steadiness
 
 pub type Rule = round(Rounding, Zeros) | fixed(Numeral) | say(Wording)
 
-pub data Row { range: Range, rule: Rule }
+// One `amount` or `percent` line of a table.
+pub data Tier { range: Range, rule: Rule }
 
-// The rows may be in any order, and may leave gaps.
-pub type Scale { pub readonly rows: List<Row> = [] }
+// The tiers may be in any order, and may leave gaps.
+pub type Scale { pub readonly tiers: List<Tier> = [] }
   // No number has two rules.
   claim every number: Ratio {
-    if number.bottom > 0 { @rows.count(row => row.range.covers(number)) <= 1 }
+    if number.bottom > 0 { @tiers.count(tier => tier.range.covers(number)) <= 1 }
   }
 
-pub table RowError | message: Str {
-  empty_range      | "no number is in this range"
-  overlap          | "this range overlaps an earlier one"
+pub table TierError | message: Str {
+  empty_range       | "no number is in this range"
+  overlap           | "this range overlaps an earlier one"
 }
 
 pub spec fn Rule.gives(self, exact: Ratio, figure: Figure) -> Bool {
@@ -31,16 +32,16 @@ pub spec fn Rule.gives(self, exact: Ratio, figure: Figure) -> Bool {
 }
 
 pub spec fn Scale.covers(self, exact: Ratio) -> Bool {
-  any row in @rows { row.range.covers(exact) }
+  any tier in @tiers { tier.range.covers(exact) }
 }
 
 // Whether `figure` comes from `exact` by the rule of a range that `exact` itself is in.
 pub spec fn Scale.gives(self, exact: Ratio, figure: Figure) -> Bool {
-  any row in @rows { row.range.covers(exact) and row.rule.gives(exact, figure) }
+  any tier in @tiers { tier.range.covers(exact) and tier.rule.gives(exact, figure) }
 }
 
-// Whether nothing about the row changes between `start` and `end`.
-pub spec fn Row.is_steady(self, start: Ratio, end: Ratio) -> Bool {
+// Whether nothing about the tier changes between `start` and `end`.
+pub spec fn Tier.is_steady(self, start: Ratio, end: Ratio) -> Bool {
   every a: Ratio {
     every b: Ratio {
       if a.is_between(start, end) and b.is_between(start, end) and @range.covers(a) {
@@ -53,17 +54,17 @@ pub spec fn Row.is_steady(self, start: Ratio, end: Ratio) -> Bool {
 }
 
 pub spec fn Scale.is_steady(self, start: Ratio, end: Ratio) -> Bool {
-  every row in @rows { row.is_steady(start, end) }
+  every tier in @tiers { tier.is_steady(start, end) }
 }
 
 pub fn Scale.new() -> Scale { Scale {} }
 
-pub fn Scale.add(edit self, take row: Row) {
-  claim @rows == if succeeds { old @rows + [old row] } else { old @rows }
+pub fn Scale.add(edit self, take tier: Tier) {
+  claim @tiers == if succeeds { old @tiers + [old tier] } else { old @tiers }
 
-  if row.range.is_empty() { fail RowError.empty_range }
-  if @rows.any(earlier => earlier.range.overlaps(row.range)) { fail RowError.overlap }
-  @rows.push(row)
+  if tier.range.is_empty() { fail TierError.empty_range }
+  if @tiers.any(earlier => earlier.range.overlaps(tier.range)) { fail TierError.overlap }
+  @tiers.push(tier)
 }
 
 // Returns none if no range has this number.
@@ -71,8 +72,8 @@ pub fn Scale.figure_for(self, exact: Fraction) -> Figure? {
   claim (result is not none) == @covers(exact.value())
   claim if result is some(figure) { @gives(exact.value(), figure) }
 
-  row = try @rows.first_where(row => row.range.contains(exact))
-  row.rule.apply(exact)
+  tier = try @tiers.first_where(tier => tier.range.contains(exact))
+  tier.rule.apply(exact)
 }
 
 // Returns a number above `start` and no higher than `end`. The numbers between `start` and that one
@@ -83,18 +84,18 @@ pub fn Scale.steady_until(self, start: Fraction, end: Fraction) -> Fraction {
   claim @is_steady(start.value(), result.value())
 
   var until = end
-  for at, row in @rows {
+  for at, tier in @tiers {
     invariant start.value().is_below(until.value()) and not end.value().is_below(until.value())
-    invariant every done in @rows[..at] { done.is_steady(start.value(), until.value()) }
+    invariant every done in @tiers[..at] { done.is_steady(start.value(), until.value()) }
 
-    if row.next_change(start) is some(change) and change.is_below(until) { until = change }
+    if tier.next_change(start) is some(change) and change.is_below(until) { until = change }
   }
 
   until
 }
 
-// Returns the first number above `start` at which the row may begin, end or give another figure.
-fn Row.next_change(self, start: Fraction) -> Fraction? {
+// Returns the first number above `start` at which the tier may begin, end or give another figure.
+fn Tier.next_change(self, start: Fraction) -> Fraction? {
   claim if result is some(change) { start.value().is_below(change.value()) }
   claim every end: Ratio {
     if end.bottom > 0 and not (result is some(change) and change.value().is_below(end)) {

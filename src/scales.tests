@@ -1,13 +1,13 @@
-import ./helpers { fraction, nearest, numeral, row, scale_of }
+import ./helpers { fraction, nearest, numeral, tier, scale_of }
 
-// Its rows are out of order, and there's a gap from 50 to 60.
+// Its tiers are out of order, and there's a gap from 50 to 60.
 fn sample() -> Scale {
   scale_of([
-    row("60", "100", nearest("10")),
-    row("0", "0.5", :fixed(numeral("0"))),
-    row("0.5", "1", :say(Wording { text: "less than 1" })),
-    row("1", "5", nearest("0.5")),
-    row("5", "50", nearest("2")),
+    tier("60", "100", nearest("10")),
+    tier("0", "0.5", :fixed(numeral("0"))),
+    tier("0.5", "1", :say(Wording { text: "less than 1" })),
+    tier("1", "5", nearest("0.5")),
+    tier("5", "50", nearest("2")),
   ])
 }
 
@@ -45,13 +45,13 @@ test "a steady stretch stops at the next boundary or half step, or else at its e
 }
 
 test "a steady stretch stops at a boundary that's between two half steps" {
-  scale = scale_of([row("0", "7", nearest("10"))])
+  scale = scale_of([tier("0", "7", nearest("10"))])
   expect scale.steady_until(fraction("5"), fraction("20")).compare(fraction("7")) == 0
 }
 
 test "an empty or overlapping range is refused" {
   var scale = sample()
-  expect scale.add(row("55", "55", nearest("1"))) fails :empty_range
-  expect scale.add(row("49.9", "60", nearest("1"))) fails :overlap
-  expect scale.add(row("50", "60", nearest("1"))) succeeds
+  expect scale.add(tier("55", "55", nearest("1"))) fails :empty_range
+  expect scale.add(tier("49.9", "60", nearest("1"))) fails :overlap
+  expect scale.add(tier("50", "60", nearest("1"))) succeeds
 }

@@ -24,12 +24,12 @@ pub spec fn table_of(sheet: [u8]) -> List<List<List<u8>>> {
 }
 
 // Blank rows mean nothing, wherever they are and however many cells they have.
-pub spec fn without_blanks(table: [List<List<u8>>]) -> List<List<List<u8>>> {
-  table.filter(cells => not is_blank(cells))
+pub spec fn without_blank_rows(table: [List<List<u8>>]) -> List<List<List<u8>>> {
+  table.filter(cells => not is_blank_row(cells))
 }
 
 pub spec fn headings_of(sheet: [u8]) -> List<List<u8>> {
-  header = without_blanks(table_of(sheet)).first() else return []
+  header = without_blank_rows(table_of(sheet)).first() else return []
   header.map(cell => cell.trim().lower_ascii())
 }
 
@@ -46,11 +46,11 @@ pub spec fn is_well_formed(sheet: [u8], names: [List<u8>]) -> Bool {
   csv.is_table(csv.without_bom(sheet, true), ',', system.no_limit)
     and every name in names { headings.has(name) }
     and is_each_new(headings)
-    and every cells in without_blanks(table_of(sheet)) { cells.size == headings.size }
+    and every cells in without_blank_rows(table_of(sheet)) { cells.size == headings.size }
     and not has_joined_rows(sheet)
     and not (names.has("amount".bytes) and has_split_amount(sheet))
     and not (names.has("amount".bytes) and has_per(sheet) and not names.has("per".bytes))
-    and every row in rows_of(sheet, names) { not is_spaces(row.food()) }
+    and every row in rows_of(sheet, names) { not is_blank_text(row.food()) }
 }
 
 pub spec fn has_per(sheet: [u8]) -> Bool { headings_of(sheet).has("per".bytes) }
@@ -63,7 +63,7 @@ pub spec fn is_each_new(headings: [List<u8>]) -> Bool {
 
 // Every row below the header that isn't blank, in order.
 pub spec fn rows_of(sheet: [u8], names: [List<u8>]) -> List<Row> {
-  table = without_blanks(table_of(sheet))
+  table = without_blank_rows(table_of(sheet))
   if table.size == 0 { [] } else { rows_in(table[1..], columns_of(sheet, names)) }
 }
 
@@ -75,18 +75,20 @@ pub spec fn row_in(cells: [List<u8>], columns: [Int]) -> Row {
   Row { cells: columns.map(column => cell_at(cells, column)) }
 }
 
-pub spec fn is_blank(cells: [List<u8>]) -> Bool {
+// Unlike is_blank_text, this allows only ASCII spaces, so a row with a no-break space isn't
+// skipped.
+pub spec fn is_blank_row(cells: [List<u8>]) -> Bool {
   every cell in cells { cell.trim().size == 0 }
 }
 
 // Whether it's empty or only spaces, including Unicode's, such as the no-break space.
-pub spec fn is_spaces(text: [u8]) -> Bool {
+pub spec fn is_blank_text(text: [u8]) -> Bool {
   every char in utf8_chars(text) { is_blank_char(char) }
 }
 
 // Whether it isn't blank, and its first and last characters can be seen.
 pub spec fn has_visible_ends(name: [u8]) -> Bool {
-  not is_spaces(name) and not has_invisible_end(name)
+  not is_blank_text(name) and not has_invisible_end(name)
 }
 
 pub spec fn has_invisible_end(name: [u8]) -> Bool {
@@ -107,14 +109,14 @@ pub spec fn has_split_amount(sheet: [u8]) -> Bool {
   headings = headings_of(sheet)
   any at in 1..headings.size {
     headings[at - 1] == "amount".bytes
-      and is_spaces(headings[at])
-      and any cells in without_blanks(table_of(sheet))[1..] { is_text_at(cells, at) }
+      and is_blank_text(headings[at])
+      and any cells in without_blank_rows(table_of(sheet))[1..] { is_text_at(cells, at) }
   }
 }
 
 // Whether any row, even the header, may be several that were joined by stray quotes.
 spec fn has_joined_rows(sheet: [u8]) -> Bool {
-  any cells in without_blanks(table_of(sheet)) { holds_a_row(cells, headings_of(sheet).size) }
+  any cells in without_blank_rows(table_of(sheet)) { holds_a_row(cells, headings_of(sheet).size) }
 }
 
 // Whether one cell has a line feed, and as many commas as a row of `width` cells needs.
@@ -125,7 +127,7 @@ pub spec fn holds_a_row(cells: [List<u8>], width: Int) -> Bool {
 }
 
 pub spec fn is_text_at(cells: [List<u8>], column: Int) -> Bool {
-  not is_spaces(cell_at(cells, column))
+  not is_blank_text(cell_at(cells, column))
 }
 
 spec fn cell_at(cells: [List<u8>], column: Int) -> List<u8> {
@@ -133,6 +135,10 @@ spec fn cell_at(cells: [List<u8>], column: Int) -> List<u8> {
 }
 
 pub proof fn split_off_first(cells: [List<u8>], rest: [List<List<u8>>]) {
-  claim without_blanks([cells] + rest)
-    == if is_blank(cells) { without_blanks(rest) } else { [cells] + without_blanks(rest) }
+  claim without_blank_rows([cells] + rest)
+    == if is_blank_row(cells) {
+      without_blank_rows(rest)
+    } else {
+      [cells] + without_blank_rows(rest)
+    }
 }

@@ -1,6 +1,6 @@
 // What a version makes of a whole sheet, for claims. None of this is built.
 import ./exact { Ratio }
-import ./notation { is_limit_text, result_value }
+import ./notation { is_limit_text, amount_value }
 import ./nutrients { Amount, Declaration }
 import ./sheet_layout { Row, has_invisible_end, has_per, is_well_formed, lists, rows_of, table_of }
 import ./tables { Version }
@@ -28,7 +28,7 @@ pub spec fn is_declared(version: Version, sheet: [u8], output: [u8]) -> Bool {
 pub spec fn are_right(version: Version, rows: [Row]) -> Bool {
   every at, row in rows {
     not has_invisible_end(row.food())
-      and has_rules_for(version, row, result_value(amount_in(row)))
+      and has_rules_for(version, row, amount_value(amount_in(row)))
       and not lists(rows[..at], row.food(), row.name())
   }
 }
@@ -45,7 +45,7 @@ pub spec fn is_output_for(version: Version, row: Row, cells: [List<u8>]) -> Bool
   [food, nutrient, declared, percent] = cells else return false
   food == row.food()
     and nutrient == row.name()
-    and are_values_for(version, row, result_value(amount_in(row)), declared, percent)
+    and are_values_for(version, row, amount_value(amount_in(row)), declared, percent)
 }
 
 // Here and below, `quantity` is how much of the row's nutrient to declare, in the row's unit.

@@ -1,7 +1,8 @@
-// Turns a CSV sheet of exact amounts into a sheet of the values to print.
+// Turns a CSV sheet of amounts per serving, exact or below a limit, into a sheet of the values to
+// print.
 import ./entries { Entries, Entry }
 import ./names { check_ends }
-import ./notation { result_value }
+import ./notation { amount_value }
 import ./nutrients { Amount }
 import ./problems { BadEntry, Problem, Refused }
 import ./sheet_layout { Row, bytes_of, is_well_formed, lists, rows_of }
@@ -66,7 +67,7 @@ pub fn declare(version: Version, sheet: Str) -> Text {
 }
 
 fn declared_row(version: Version, entry: Entry) -> List<Text> {
-  claim succeeds == has_rules_for(version, entry.row(), result_value(amount_in(entry.row())))
+  claim succeeds == has_rules_for(version, entry.row(), amount_value(amount_in(entry.row())))
   claim if succeeds {
     result.size == 4 and is_output_for(version, entry.row(), bytes_of(result))
   }

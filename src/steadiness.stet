@@ -163,7 +163,7 @@ proof fn equal_number_follows(scale: Scale, a: Ratio, b: Ratio) {
 
   claim follows(scale, a, b)
 
-  prove every row in scale.rows { row.range.covers(a) == row.range.covers(b) }
+  prove every tier in scale.tiers { tier.range.covers(a) == tier.range.covers(b) }
 }
 
 // An amount below `end` is below `start`, is equal to it, or has the same values as `middle`.

@@ -60,7 +60,7 @@ fn Reader.add(edit self, line: Line, number: Int) {
     }
     :detail(detail) => {
       edit draft = @draft else fail bad_line("a nutrient line has to come first")
-      draft.add(detail) catch scales.RowError(e) { fail bad_line(e.message) }
+      draft.add(detail) catch scales.TierError(e) { fail bad_line(e.message) }
     }
   }
 }
@@ -73,13 +73,13 @@ fn Reader.finish_nutrient(edit self) {
 
 fn Draft.add(edit self, detail: Detail) {
   match detail {
-    :amount(row) => @amounts.add(row)
-    :percent(row) => {
-      if row.rule is :say(wording) and wording.counts_as is not none {
+    :amount(tier) => @amounts.add(tier)
+    :percent(tier) => {
+      if tier.rule is :say(wording) and wording.counts_as is not none {
         fail bad_line("only an amount's wording can count as a number")
       }
 
-      @percents.add(row)
+      @percents.add(tier)
     }
     :reference(reference) => {
       if @has_reference_line { fail bad_line("this nutrient already has a reference line") }
@@ -94,7 +94,7 @@ fn Draft.add(edit self, detail: Detail) {
 }
 
 fn Draft.nutrient(self) -> Nutrient {
-  if @amounts.rows.is_empty() { fail @error("has no amount line") }
+  if @amounts.tiers.is_empty() { fail @error("has no amount line") }
   if not @has_reference_line {
     fail @error("has no reference line (for no percentage, write: reference none)")
   }
@@ -103,7 +103,7 @@ fn Draft.nutrient(self) -> Nutrient {
 }
 
 fn Draft.daily_value(self) -> DailyValue? {
-  match (@reference, @percents.rows.is_empty()) {
+  match (@reference, @percents.tiers.is_empty()) {
     (some(reference), false) => DailyValue {
       reference: reference.amount,
       basis: reference.basis,

@@ -5,12 +5,12 @@ import ./figures { Wording, Zeros }
 import ./nutrients { Basis }
 import ./ranges { Boundary, Range }
 import ./rounding { Direction, Rounding, Ties }
-import ./scales { Row, Rule }
+import ./scales { Tier, Rule }
 
 pub type Line = version(name: Text) | nutrient(name: Text, unit: Text) | detail(Detail)
 
 // A line that belongs to the nutrient above it.
-pub type Detail = amount(Row) | percent(Row) | reference(Reference?)
+pub type Detail = amount(Tier) | percent(Tier) | reference(Reference?)
 
 pub data Reference { amount: Numeral, unit: Text, basis: Basis }
 
@@ -34,8 +34,8 @@ pub fn read(text: Str) -> Line? {
       [name, "in", unit] = rest else fail expected("nutrient NAME in UNIT")
       :nutrient(name, unit)
     }
-    "amount" => :detail(:amount(read_row(rest)))
-    "percent" => :detail(:percent(read_row(rest)))
+    "amount" => :detail(:amount(read_tier(rest)))
+    "percent" => :detail(:percent(read_tier(rest)))
     "reference" => :detail(:reference(read_reference(rest)))
     else => fail expected("version, nutrient, amount, reference or percent")
   }
@@ -76,9 +76,9 @@ fn read_reference(words: [Str]) -> Reference? {
   Reference { amount: read_above_zero(amount), unit, basis }
 }
 
-fn read_row(words: [Str]) -> Row {
+fn read_tier(words: [Str]) -> Tier {
   arrow = words.find("->") else fail expected("RANGE -> RULE")
-  Row { range: read_range(words[..arrow]), rule: read_rule(words[arrow + 1..]) }
+  Tier { range: read_range(words[..arrow]), rule: read_rule(words[arrow + 1..]) }
 }
 
 fn read_range(words: [Str]) -> Range {

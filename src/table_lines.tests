@@ -1,14 +1,14 @@
 import ./helpers { fraction, numeral }
 
-fn amount_row(text: Str) -> Row {
-  some(:detail(:amount(row))) = read("amount {text}") else panic("not an amount line")
-  row
+fn amount_tier(text: Str) -> Tier {
+  some(:detail(:amount(tier))) = read("amount {text}") else panic("not an amount line")
+  tier
 }
 
 // Which of the numbers 0 to 4 are in a range.
 fn members(range: Str) -> Text {
-  row = amount_row("{range} -> fixed 0")
-  ["0", "1", "2", "3", "4"].filter(number => row.range.contains(fraction(number))).join("")
+  tier = amount_tier("{range} -> fixed 0")
+  ["0", "1", "2", "3", "4"].filter(number => tier.range.contains(fraction(number))).join("")
 }
 
 test members {
@@ -23,7 +23,7 @@ test members {
   "above 1 through 3" => "23"
 }
 
-fn rule(text: Str) -> Rule { amount_row("any -> {text}").rule }
+fn rule(text: Str) -> Rule { amount_tier("any -> {text}").rule }
 
 fn in_halves(direction: Direction, zeros: Zeros = :kept) -> Rule {
   :round(Rounding { step: numeral("0.5"), direction }, zeros)

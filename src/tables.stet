@@ -18,7 +18,8 @@ pub fn Tables.version(self, name: Str) -> read Version fails UnknownVersion {
   @versions.get(name) else fail UnknownVersion { name, known: @versions.keys() }
 }
 
-// Returns the values to print for an exact amount of a nutrient, or fails with a MissingRule.
+// Returns the values to print for an exact amount of a nutrient, or the ones that all amounts below
+// a limit share. Fails with a MissingRule if there are none.
 pub fn Version.declare(self, nutrient: Str, amount: Amount) -> Declaration fails MissingRule {
   claim succeeds == (@nutrients.has(nutrient) and @nutrients[nutrient].covers(amount))
   claim if succeeds { @nutrients[nutrient].gives(amount, result) }

@@ -1,7 +1,7 @@
-import ./helpers { fraction, nearest, row, scale_of }
+import ./helpers { fraction, nearest, tier, scale_of }
 
 fn rounded_to(step: Str) -> Nutrient {
-  Nutrient { unit: "g", amounts: scale_of([row("0", "100", nearest(step))]), daily_value: none }
+  Nutrient { unit: "g", amounts: scale_of([tier("0", "100", nearest(step))]), daily_value: none }
 }
 
 fn declared(version: Str, nutrient: Str) -> Text {
