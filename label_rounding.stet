@@ -3,6 +3,8 @@
 
 pub module
 
+import ./src/amounts
+import ./src/declarations
 import ./src/exact
 import ./src/figures
 import ./src/lab_rules
@@ -24,7 +26,7 @@ pub type Tables = tables.Tables
 pub type Version = tables.Version
 
 // What goes in.
-pub type Amount = nutrients.Amount
+pub type Amount = amounts.Amount
 pub type Fraction = exact.Fraction
 pub type FoodSize = sizes.FoodSize
 pub type Dimension = sizes.Dimension
@@ -32,7 +34,7 @@ pub type Portions = portions.Portions
 pub type Portion = portions.Portion
 
 // What comes out.
-pub type Declaration = nutrients.Declaration
+pub type Declaration = declarations.Declaration
 pub type Figure = figures.Figure
 pub type Numeral = exact.Numeral
 pub type Wording = figures.Wording
@@ -42,7 +44,7 @@ pub type Zeros = figures.Zeros
 pub type TableError = table_file.TableError
 pub type UnknownVersion = tables.UnknownVersion
 pub type MissingRule = nutrients.MissingRule
-pub type MixedSizes = nutrients.MixedSizes
+pub type MixedSizes = amounts.MixedSizes
 pub type Refused = problems.Refused
 pub type Problem = problems.Problem
 

@@ -1,4 +1,5 @@
 // Shorthand that the tests share.
+import ./amounts { Amount }
 import ./exact { Fraction, Numeral }
 import ./problems { Problem, Refused }
 import ./ranges { Boundary, Range }
@@ -9,6 +10,8 @@ import ./sizes { Dimension, FoodSize }
 pub fn numeral(text: Str) -> Numeral { Numeral.read(text) else panic("not a numeral") }
 
 pub fn fraction(text: Str) -> Fraction { Fraction.read(text) else panic("not a fraction") }
+
+pub fn grams(quantity: Str) -> Amount { Amount { quantity: fraction(quantity), unit: "g" } }
 
 pub fn food_size(text: Str) -> FoodSize { FoodSize.read(text) else panic("not a size") }
 

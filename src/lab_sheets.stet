@@ -1,10 +1,10 @@
 // Turns a CSV sheet of lab results into the values to print for each portion.
+import ./amounts { Amount }
 import ./entries { Entries, Entry }
 import ./lab_rules {
   are_right, has_labels, is_label, is_line, lab_headings, per_in, quantity_in, suits_portions,
 }
 import ./names { check_ends }
-import ./nutrients { Amount }
 import ./portions { Portion, Portions }
 import ./problems { BadEntry, Problem, Refused }
 import ./sheet_layout { Row, bytes_of, is_well_formed, lists, rows_of }

@@ -1,10 +1,11 @@
 // One nutrient's rules in one version, and the values that they declare for an amount.
+import ./amounts { Amount }
+import ./declarations { Declaration }
 import ./exact { Fraction, Numeral, Ratio }
 import ./figures { Figure }
-import ./notation { converted_value, is_limit_text, amount_value }
+import ./notation { converted_value }
 import ./sameness
 import ./scales { Scale }
-import ./sizes { Dimension, FoodSize }
 import ./steadiness
 import ./units
 
@@ -17,12 +18,6 @@ pub type Basis = exact | declared
 // `reference` is the daily reference amount, in the nutrient's unit.
 pub data DailyValue { reference: Numeral, basis: Basis, percents: Scale }
   where not reference.digits.is_zero()
-
-// An exact amount of a nutrient. If it `is_limit`, the food has less than that, and perhaps none.
-pub data Amount { quantity: Fraction, unit: Text, is_limit: Bool = false }
-  where not (is_limit and quantity.numerator.is_zero())
-
-pub data Declaration { amount: Figure, unit: Text, percent: Figure? }
 
 pub type MissingRule =
   | for_nutrient
@@ -45,80 +40,6 @@ pub MissingRule is Shown {
         "amounts below the limit get different labels, such as {label_for_zero} and {other_label}"
     }
   }
-}
-
-// One size is a weight and the other is a volume, and nothing says how dense the food is.
-pub data MixedSizes { per: Dimension, portion: Dimension }
-
-pub MixedSizes is Shown {
-  fn text(self) -> Text {
-    "the amount is per {@per.name}, but the portion is a {@portion.name}"
-  }
-}
-
-// Reads a number such as 2.5 or 10/3, or a limit above 0 such as <0.1 or < 1/4.
-pub fn Amount.read(text: Str, unit: Str) -> Amount? {
-  // A limit is never taken for an exact amount, or the reverse, and any other text is refused.
-  claim result?.quantity.value() == amount_value(text)
-  claim if result is some(amount) {
-    amount.is_limit == is_limit_text(text) and amount.unit == unit
-  }
-
-  rest = text.strip_prefix("<") else return Amount { quantity: try Fraction.read(text), unit }
-  limit = try Fraction.read(rest.trim_start_chars(" "))
-  if limit.numerator.is_zero() { return none }
-  Amount { quantity: limit, unit, is_limit: true }
-}
-
-// If `per` of a food has this amount, returns the exact amount that `portion` of it has.
-pub fn Amount.in_portion(self, per: FoodSize, portion: FoodSize) -> Amount fails MixedSizes {
-  // A weight is never taken for a volume, or the reverse.
-  claim succeeds == (per.dimension == portion.dimension)
-  claim if succeeds {
-    scaled = @quantity.value().times(portion.quantity.value()).over(per.quantity.value())
-    result.quantity.value() == scaled and result.unit == @unit and result.is_limit == @is_limit
-  }
-
-  if per.dimension != portion.dimension {
-    fail MixedSizes { per: per.dimension, portion: portion.dimension }
-  }
-
-  quantity = @quantity.times(portion.quantity).divided_by(per.quantity)
-  Amount { quantity, unit: @unit, is_limit: @is_limit }
-}
-
-pub fn Declaration.amount_text(self) -> Text {
-  claim @amount.is_printed_as(result, " " + @unit)
-
-  @amount.text(" {@unit}")
-}
-
-pub fn Declaration.percent_text(self) -> Text? {
-  claim if @percent is some(figure) {
-    result is some(text) and figure.is_printed_as(text, "%")
-  } else {
-    result is none
-  }
-
-  @percent?.text("%")
-}
-
-pub spec fn Declaration.looks_like(self, other: Declaration) -> Bool {
-  opaque
-  self == other
-    or (@amount_text() == other.amount_text() and @percent_text() == other.percent_text())
-}
-
-// Different figures may print the same, as those of `fixed 0` and `down to 1.0 trim` do.
-fn Declaration.prints_like(self, other: Declaration) -> Bool {
-  claim result == @looks_like(other)
-
-  self == other
-    or (@amount_text() == other.amount_text() and @percent_text() == other.percent_text())
-}
-
-fn Declaration.summary(self) -> Text {
-  if @percent_text() is some(percent) { "{@amount_text()} ({percent})" } else { @amount_text() }
 }
 
 // The unrounded percentage, or none if its basis is wording that counts as no number.
@@ -270,44 +191,6 @@ fn Nutrient.steady_until(self, start: Fraction, end: Fraction) -> Fraction {
     amount.value(),
   )
   amount
-}
-
-// Whatever the food really has, a limit above that never gets it another label than its own.
-pub proof fn limit_hides_nothing(nutrient: Nutrient, limit: Amount, actual: Amount) {
-  require limit.is_limit, not actual.is_limit, actual.unit == limit.unit
-  require actual.quantity.value().is_below(limit.quantity.value())
-
-  claim if nutrient.declare(limit) returns shown {
-    nutrient.declare(actual) returns own
-      and own.amount_text() == shown.amount_text()
-      and own.percent_text() == shown.percent_text()
-  }
-
-  if nutrient.declare(limit) returns values
-      and units.convert(actual.quantity, actual.unit, nutrient.unit) is some(exact)
-      and units.convert(limit.quantity, limit.unit, nutrient.unit) is some(high) {
-    prove exact.value().is_below(high.value())
-    prove nutrient.prints_as(exact.value(), values)
-    sameness.has_one_answer(nutrient, exact)
-    prove nutrient.covers(actual)
-    if nutrient.declare(actual) returns real { prove real.looks_like(values) }
-  }
-}
-
-// On the declared basis, two labels that show the same amount never disagree on its percentage.
-pub proof fn same_amount_has_same_percent(nutrient: Nutrient, a: Amount, b: Amount) {
-  require nutrient.daily_value is some(daily) and daily.basis == :declared
-
-  claim if nutrient.declare(a) returns first and nutrient.declare(b) returns second {
-    if first.amount == second.amount { first.percent == second.percent }
-  } by {
-    // Both percentages are what the scale makes of one number.
-    if nutrient.declare(a) returns one
-        and nutrient.daily_value is some(rules)
-        and rules.exact_percent(a.quantity.value(), one.amount) is some(percent) {
-      sameness.scale_is_alike(rules.percents, percent, percent)
-    }
-  }
 }
 
 fn DailyValue.percent_figure(self, exact: Fraction, declared: Figure) -> Figure {

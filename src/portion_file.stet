@@ -1,5 +1,5 @@
 // Reads a CSV file of portions.
-import ./entries { Entries, Entry }
+import ./entries { Entries }
 import ./names { check_ends }
 import ./portion_rules { are_portions_of, are_right, portion_headings }
 import ./portions { Portion, Portions }

@@ -1,8 +1,10 @@
 // Proves that a label depends on a quantity, and not on how it's written. None of this is built.
+import ./amounts { Amount }
+import ./declarations { Declaration }
 import ./exact { Fraction, Numeral, Ratio }
 import ./figures { Figure }
 import ./notation { converted_value, unit_weight }
-import ./nutrients { Amount, DailyValue, Declaration, Nutrient }
+import ./nutrients { DailyValue, Nutrient }
 import ./rounding { Rounding }
 import ./scales { Rule, Scale }
 import ./sizes { FoodSize }
@@ -216,4 +218,20 @@ proof fn rounding_has_one_answer(rounding: Rounding, a: Ratio, first: Numeral, s
   claim first == second
 
   first.digits.equals_by_value(second.digits)
+}
+
+// On the declared basis, two labels that show the same amount never disagree on its percentage.
+pub proof fn same_amount_has_same_percent(nutrient: Nutrient, a: Amount, b: Amount) {
+  require nutrient.daily_value is some(daily) and daily.basis == :declared
+
+  claim if nutrient.declare(a) returns first and nutrient.declare(b) returns second {
+    if first.amount == second.amount { first.percent == second.percent }
+  } by {
+    // Both percentages are what the scale makes of one number.
+    if nutrient.declare(a) returns one
+        and nutrient.daily_value is some(rules)
+        and rules.exact_percent(a.quantity.value(), one.amount) is some(percent) {
+      scale_is_alike(rules.percents, percent, percent)
+    }
+  }
 }

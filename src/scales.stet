@@ -3,7 +3,6 @@ import ./exact { Fraction, Numeral, Ratio }
 import ./figures { Figure, Wording, Zeros }
 import ./ranges { Range }
 import ./rounding { Rounding }
-import ./steadiness
 
 pub type Rule = round(Rounding, Zeros) | fixed(Numeral) | say(Wording)
 

@@ -1,7 +1,8 @@
 // What a version makes of a whole sheet, for claims. None of this is built.
+import ./amounts { Amount }
+import ./declarations { Declaration }
 import ./exact { Ratio }
-import ./notation { is_limit_text, amount_value }
-import ./nutrients { Amount, Declaration }
+import ./notation { amount_value, is_limit_text }
 import ./sheet_layout { Row, has_invisible_end, has_per, is_well_formed, lists, rows_of, table_of }
 import ./tables { Version }
 

@@ -1,9 +1,9 @@
 // Turns a CSV sheet of amounts per serving, exact or below a limit, into a sheet of the values to
 // print.
+import ./amounts { Amount }
 import ./entries { Entries, Entry }
 import ./names { check_ends }
 import ./notation { amount_value }
-import ./nutrients { Amount }
 import ./problems { BadEntry, Problem, Refused }
 import ./sheet_layout { Row, bytes_of, is_well_formed, lists, rows_of }
 import ./sheet_rules {

@@ -1,9 +1,13 @@
 // Proves that a few amounts can stand for all of those below a limit. None of this is built.
+import ./amounts { Amount }
+import ./declarations { Declaration }
 import ./exact { Numeral, Ratio }
 import ./figures { Figure }
-import ./nutrients { DailyValue, Declaration, Nutrient }
+import ./nutrients { DailyValue, Nutrient }
 import ./rounding { Rounding }
+import ./sameness
 import ./scales { Scale }
+import ./units
 
 pub spec fn half_steps(rounding: Rounding, count: Int) -> Ratio {
   Ratio { top: count * rounding.step.value().top, bottom: 2 * rounding.step.value().bottom }
@@ -188,5 +192,27 @@ pub proof fn label_reaches(
     if nutrient.daily_value is some(daily) {
       equal_number_follows(daily.percents, percent_of(daily, start), percent_of(daily, exact))
     }
+  }
+}
+
+// Whatever the food really has, a limit above that never gets it another label than its own.
+pub proof fn limit_hides_nothing(nutrient: Nutrient, limit: Amount, actual: Amount) {
+  require limit.is_limit, not actual.is_limit, actual.unit == limit.unit
+  require actual.quantity.value().is_below(limit.quantity.value())
+
+  claim if nutrient.declare(limit) returns shown {
+    nutrient.declare(actual) returns own
+      and own.amount_text() == shown.amount_text()
+      and own.percent_text() == shown.percent_text()
+  }
+
+  if nutrient.declare(limit) returns values
+      and units.convert(actual.quantity, actual.unit, nutrient.unit) is some(exact)
+      and units.convert(limit.quantity, limit.unit, nutrient.unit) is some(high) {
+    prove exact.value().is_below(high.value())
+    prove nutrient.prints_as(exact.value(), values)
+    sameness.has_one_answer(nutrient, exact)
+    prove nutrient.covers(actual)
+    if nutrient.declare(actual) returns real { prove real.looks_like(values) }
   }
 }

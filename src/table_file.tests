@@ -1,5 +1,5 @@
+import ./amounts { Amount }
 import ./helpers { fraction }
-import ./nutrients { Amount }
 
 const sample: Str = embed "../examples/tables.txt"
 

@@ -5,7 +5,7 @@ import ./figures { Wording, Zeros }
 import ./nutrients { Basis }
 import ./ranges { Boundary, Range }
 import ./rounding { Direction, Rounding, Ties }
-import ./scales { Tier, Rule }
+import ./scales { Rule, Tier }
 
 pub type Line = version(name: Text) | nutrient(name: Text, unit: Text) | detail(Detail)
 

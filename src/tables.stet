@@ -1,5 +1,7 @@
 // The versions of a user's tables. Each one is complete, and borrows no rule from another.
-import ./nutrients { Amount, Declaration, MissingRule, Nutrient }
+import ./amounts { Amount }
+import ./declarations { Declaration }
+import ./nutrients { MissingRule, Nutrient }
 
 pub type Tables { internal versions: Map<Text, Version> = Map() }
 

@@ -1,3 +1,4 @@
+import ./amounts { Amount }
 import ./helpers { fraction, nearest, tier, scale_of }
 
 fn rounded_to(step: Str) -> Nutrient {
