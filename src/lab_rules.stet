@@ -6,7 +6,7 @@ import ./portions { Portion }
 import ./sheet_layout {
   Row, has_invisible_end, has_visible_ends, is_well_formed, lists, rows_of, table_of,
 }
-import ./sheet_rules { amount_in, are_values_for, has_rules_for }
+import ./sheet_rules { amount_in, are_values_for, can_declare_row }
 import ./tables { Version }
 
 pub spec fn lab_headings() -> List<List<u8>> {
@@ -39,7 +39,7 @@ pub spec fn suits_portions(version: Version, portions: [Portion], row: Row) -> B
   opaque
   any portion in portions { portion.food == row.food() } and every portion in portions {
     if portion.food == row.food() {
-      has_rules_for(version, row, quantity_in(portion, portions, row))
+      can_declare_row(version, row, quantity_in(portion, portions, row))
     }
   }
 }

@@ -8,7 +8,7 @@ import ./names { check_ends }
 import ./portions { Portion, Portions }
 import ./problems { BadEntry, Problem, Refused }
 import ./sheet_layout { Row, bytes_of, is_well_formed, lists, rows_of }
-import ./sheet_rules { amount_in, has_rules_for, unit_in }
+import ./sheet_rules { amount_in, can_declare_row, unit_in }
 import ./sheet_writer { SheetWriter }
 import ./tables { Version }
 
@@ -129,7 +129,7 @@ fn add_to_labels(edit labels: List<Label>, version: Version, portions: Portions,
     invariant labels.size == portions.list.size
     invariant every other, portion in portions.list {
       if positions[..count].has(other) {
-        has_rules_for(version, row, quantity_in(portion, portions.list, row))
+        can_declare_row(version, row, quantity_in(portion, portions.list, row))
           and has_line_added(
             version,
             portions.list,
@@ -149,13 +149,13 @@ fn add_to_labels(edit labels: List<Label>, version: Version, portions: Portions,
       proof sheet_rules.has_one_amount(row, quantity_in(portion, portions.list, row), scaled)
       version.declare(nutrient, scaled)
     } catch e {
-      prove not has_rules_for(version, row, quantity_in(portion, portions.list, row))
+      prove not can_declare_row(version, row, quantity_in(portion, portions.list, row))
       fail BadEntry.in_portion(portion.name, "{e}")
     }
 
     (declared, percent) = (values.amount_text(), values.percent_text() else "")
     line: List<Text> = [food, portion.name, nutrient, declared, percent]
-    prove has_rules_for(version, row, quantity_in(portion, portions.list, row))
+    prove can_declare_row(version, row, quantity_in(portion, portions.list, row))
     prove is_line(version, portions.list, portion, row, bytes_of(line))
     labels[at].push(line)
   }

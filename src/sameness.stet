@@ -72,7 +72,7 @@ pub proof fn same_result_has_same_quantity(
 pub proof fn same_quantity_has_same_label(nutrient: Nutrient, a: Amount, b: Amount) {
   require are_same_amount(a, b)
 
-  claim nutrient.covers(a) == nutrient.covers(b)
+  claim nutrient.can_declare(a) == nutrient.can_declare(b)
   claim every first: Declaration {
     every second: Declaration {
       if nutrient.gives(a, first) and nutrient.gives(b, second) { first == second }
@@ -94,7 +94,7 @@ pub proof fn same_quantity_has_same_label(nutrient: Nutrient, a: Amount, b: Amou
 // An exact amount has values only if it has all of its rules, and then it has just one set.
 pub proof fn has_one_answer(nutrient: Nutrient, exact: Fraction) {
   claim every values: Declaration {
-    if nutrient.gives_for(exact.value(), values) { nutrient.has_rules_for(exact) }
+    if nutrient.gives_for_exact(exact.value(), values) { nutrient.can_declare_exact(exact) }
   }
 
   claim gives_at_most_one(nutrient, exact.value())
@@ -106,7 +106,9 @@ pub proof fn has_one_answer(nutrient: Nutrient, exact: Fraction) {
 pub spec fn gives_at_most_one(nutrient: Nutrient, exact: Ratio) -> Bool {
   every first: Declaration {
     every second: Declaration {
-      if nutrient.gives_for(exact, first) and nutrient.gives_for(exact, second) { first == second }
+      if nutrient.gives_for_exact(exact, first) and nutrient.gives_for_exact(exact, second) {
+        first == second
+      }
     }
   }
 }
@@ -125,7 +127,7 @@ proof fn limits_are_alike(nutrient: Nutrient, a: Ratio, b: Ratio) {
 
   claim gives_at_most_one(nutrient, Ratio { top: 0, bottom: 1 })
   claim every values: Declaration {
-    nutrient.gives_below(a, values) == nutrient.gives_below(b, values)
+    nutrient.gives_for_limit(a, values) == nutrient.gives_for_limit(b, values)
   }
 
   values_are_unique(nutrient, Ratio { top: 0, bottom: 1 })

@@ -29,7 +29,7 @@ pub spec fn is_declared(version: Version, sheet: [u8], output: [u8]) -> Bool {
 pub spec fn are_right(version: Version, rows: [Row]) -> Bool {
   every at, row in rows {
     not has_invisible_end(row.food())
-      and has_rules_for(version, row, amount_value(amount_in(row)))
+      and can_declare_row(version, row, amount_value(amount_in(row)))
       and not lists(rows[..at], row.food(), row.name())
   }
 }
@@ -51,11 +51,12 @@ pub spec fn is_output_for(version: Version, row: Row, cells: [List<u8>]) -> Bool
 
 // Here and below, `quantity` is how much of the row's nutrient to declare, in the row's unit.
 // It's a limit if the row's amount is one.
-pub spec fn has_rules_for(version: Version, row: Row, quantity: Ratio?) -> Bool {
+pub spec fn can_declare_row(version: Version, row: Row, quantity: Ratio?) -> Bool {
   opaque
   any name, rules in version.nutrients {
-    name == row.name()
-      and any amount: Amount { is_amount_in(row, quantity, amount) and rules.covers(amount) }
+    name == row.name() and any amount: Amount {
+      is_amount_in(row, quantity, amount) and rules.can_declare(amount)
+    }
   }
 }
 

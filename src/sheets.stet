@@ -7,7 +7,7 @@ import ./notation { amount_value }
 import ./problems { BadEntry, Problem, Refused }
 import ./sheet_layout { Row, bytes_of, is_well_formed, lists, rows_of }
 import ./sheet_rules {
-  amount_headings, amount_in, are_right, has_rules_for, has_values_for, is_output_for,
+  amount_headings, amount_in, are_right, can_declare_row, has_values_for, is_output_for,
 }
 import ./sheet_writer { SheetWriter }
 import ./tables { Version }
@@ -67,7 +67,7 @@ pub fn declare(version: Version, sheet: Str) -> Text {
 }
 
 fn declared_row(version: Version, entry: Entry) -> List<Text> {
-  claim succeeds == has_rules_for(version, entry.row(), amount_value(amount_in(entry.row())))
+  claim succeeds == can_declare_row(version, entry.row(), amount_value(amount_in(entry.row())))
   claim if succeeds {
     result.size == 4 and is_output_for(version, entry.row(), bytes_of(result))
   }

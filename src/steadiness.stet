@@ -65,8 +65,10 @@ pub spec fn has_one_label(nutrient: Nutrient, start: Ratio, end: Ratio) -> Bool 
   every a: Ratio {
     every b: Ratio {
       every values: Declaration {
-        if a.is_between(start, end) and b.is_between(start, end) and nutrient.gives_for(a, values) {
-          nutrient.gives_for(b, values)
+        if a.is_between(start, end)
+            and b.is_between(start, end)
+            and nutrient.gives_for_exact(a, values) {
+          nutrient.gives_for_exact(b, values)
         }
       }
     }
@@ -136,7 +138,7 @@ pub proof fn both_scales_decide(
     every b: Ratio {
       if a.is_between(start, end) and b.is_between(start, end) {
         every values: Declaration {
-          if nutrient.gives_for(a, values) { nutrient.gives_for(b, values) }
+          if nutrient.gives_for_exact(a, values) { nutrient.gives_for_exact(b, values) }
         }
       }
     }
@@ -179,11 +181,11 @@ pub proof fn label_reaches(
   values: Declaration,
 ) {
   require start.bottom > 0, middle.is_between(start, end), has_one_label(nutrient, start, end)
-  require nutrient.gives_below(start, values),
+  require nutrient.gives_for_limit(start, values),
     nutrient.prints_as(start, values),
     nutrient.prints_as(middle, values)
 
-  claim nutrient.gives_below(end, values)
+  claim nutrient.gives_for_limit(end, values)
 
   prove every exact: Ratio {
     if exact.bottom > 0 and start.equals(exact) { nutrient.prints_as(exact, values) }
@@ -212,7 +214,7 @@ pub proof fn limit_hides_nothing(nutrient: Nutrient, limit: Amount, actual: Amou
     prove exact.value().is_below(high.value())
     prove nutrient.prints_as(exact.value(), values)
     sameness.has_one_answer(nutrient, exact)
-    prove nutrient.covers(actual)
+    prove nutrient.can_declare(actual)
     if nutrient.declare(actual) returns real { prove real.looks_like(values) }
   }
 }

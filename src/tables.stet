@@ -23,7 +23,7 @@ pub fn Tables.version(self, name: Str) -> read Version fails UnknownVersion {
 // Returns the values to print for an exact amount of a nutrient, or the ones that all amounts below
 // a limit share. Fails with a MissingRule if there are none.
 pub fn Version.declare(self, nutrient: Str, amount: Amount) -> Declaration fails MissingRule {
-  claim succeeds == (@nutrients.has(nutrient) and @nutrients[nutrient].covers(amount))
+  claim succeeds == (@nutrients.has(nutrient) and @nutrients[nutrient].can_declare(amount))
   claim if succeeds { @nutrients[nutrient].gives(amount, result) }
 
   rules = @nutrients.get(nutrient) else fail MissingRule.for_nutrient
