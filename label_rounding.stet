@@ -111,7 +111,7 @@ pub fn declare_portions(version: Version, portions: Portions, sheet: Str) -> Tex
   proof lab_rules.has_foods(
     version,
     portions.list,
-    sheet_layout.rows_of(sheet, lab_rules.lab_headings()),
+    sheet_layout.rows_of(sheet, :lab_results),
     portions.list.size,
     sheet_layout.table_of(output),
   )

@@ -2,13 +2,11 @@
 import csv
 import system
 import ./problems { Problem }
+import ./sheet_kinds { Entry, SheetKind }
 import ./sheet_layout {
   Row, bytes_of, headings_of, holds_a_row, is_blank_row, is_each_new, is_text_at, is_well_formed,
-  rows_in, rows_of, without_blank_rows,
+  needed_headings, rows_in, rows_of, without_blank_rows,
 }
-
-// A row's cells in the columns that were asked for, in that order.
-pub data Entry { cells: List<Text> }
 
 // A row with a cell too many or too few has no entry, since any of its cells may be out of place.
 pub data Found { line: Int, entry: Entry?, slips: List<Slip> }
@@ -34,10 +32,14 @@ pub fn Found.slips_problem(self) -> Problem {
 
 // The entries that haven't been read yet. `width` is the number of headings, and `columns` says
 // which has each cell of an entry. `after_amount` is the column with a blank heading there, if any.
-pub type Entries { reader: csv.Reader, width: Int, columns: List<Int>, after_amount: Int? }
-  claim reads_any_row(@reader) and @columns.size > 0
-
-pub spec fn Entry.row(self) -> Row { Row { cells: bytes_of(@cells) } }
+pub type Entries {
+  pub readonly kind: SheetKind,
+  reader: csv.Reader,
+  width: Int,
+  columns: List<Int>,
+  after_amount: Int?,
+}
+  claim reads_any_row(@reader) and @columns.size == needed_headings(@kind).size
 
 pub spec fn Entries.remaining(self) -> List<Row> { rows_in(unread(@reader), @columns) }
 
@@ -68,12 +70,12 @@ spec fn is_rest_csv(reader: csv.Reader) -> Bool {
   not reader.has_failed() and csv.is_table(reader.remaining(), ',', system.no_limit)
 }
 
-// Reads the header, which is the first row that isn't blank. `names` are the columns that it needs.
-pub fn Entries.of(sheet: Str, names: [Text]) -> Entries fails Problem {
-  require names.first() == "food"
-
-  claim is_well_formed(sheet, bytes_of(names)) == (succeeds and result.is_rest_well_formed())
-  claim if succeeds { result.remaining() == rows_of(sheet, bytes_of(names)) }
+// Reads the header, which is the first row that isn't blank.
+pub fn Entries.of(sheet: Str, kind: SheetKind) -> Entries fails Problem {
+  claim is_well_formed(sheet, kind) == (succeeds and result.is_rest_well_formed())
+  claim if succeeds {
+    result.kind == kind and result.remaining() == rows_of(sheet, kind)
+  }
 
   var reader = csv.reader(sheet, ',')
   header = next_cells(edit reader) else []
@@ -86,31 +88,28 @@ pub fn Entries.of(sheet: Str, names: [Text]) -> Entries fails Problem {
   }
 
   if has_repeat(headings) { fail csv_problem(line, :duplicate_column) }
+  names = kind.headings()
   columns = columns_named(names, headings, line)
 
-  // Amounts would be misread if this were ignored, as other extra columns are.
-  if names.has("amount") and headings.has("per") and not names.has("per") {
+  if kind.refuses_per and headings.has("per") {
     fail Problem { line, message: "per needs portions, but none were given" }
   }
 
-  after_amount = if names.has("amount") { blank_after_amount(headings) } else { none }
-  prove columns.size == names.size and every at in 0..names.size {
-    columns[at] == sheet_layout.columns_of(sheet, bytes_of(names))[at]
-  }
+  after_amount = if kind.has_amounts { blank_after_amount(headings) } else { none }
+  prove columns.size == names.size
+    and every at in 0..names.size { columns[at] == sheet_layout.columns_of(sheet, kind)[at] }
 
-  prove every name in bytes_of(names) { headings_of(sheet).has(name) }
-  prove names.has("amount") == bytes_of(names).has("amount".bytes)
+  prove every name in needed_headings(kind) { headings_of(sheet).has(name) }
   prove is_each_new(headings_of(sheet))
   prove unread(reader) == without_blank_rows(sheet_layout.table_of(sheet))[1..]
-  prove rows_in(unread(reader), columns) == rows_of(sheet, bytes_of(names))
+  prove rows_in(unread(reader), columns) == rows_of(sheet, kind)
   prove every at, cells in unread(reader) {
-    is_text_at(cells, columns[0])
-      == not sheet_layout.is_blank_text(rows_of(sheet, bytes_of(names))[at].food())
+    is_text_at(cells, columns[0]) == not sheet_layout.is_blank_text(rows_of(sheet, kind)[at].food())
   }
 
-  prove (names.has("amount") and sheet_layout.has_split_amount(sheet))
+  prove (kind.has_amounts and sheet_layout.has_split_amount(sheet))
     == (after_amount is some(blank) and any cells in unread(reader) { is_text_at(cells, blank) })
-  Entries { reader, width: headings.size, columns, after_amount }
+  Entries { kind, reader, width: headings.size, columns, after_amount }
 }
 
 // Fails if the rest of the sheet can't be read.
@@ -122,7 +121,7 @@ pub fn Entries.next(edit self) -> Found? fails Problem {
   claim if succeeds {
     match result {
       some(Found { entry: some(entry), .. }) =>
-        (old self).remaining() == [entry.row()] + @remaining()
+        entry.kind == @kind and (old self).remaining() == [entry.row()] + @remaining()
       some(found) => not found.slips.is_empty()
       none => (old self).remaining().size == 0 and @is_rest_well_formed()
     }
@@ -131,7 +130,7 @@ pub fn Entries.next(edit self) -> Found? fails Problem {
   cells = try next_cells(edit @reader)
   (line, slips) = (@reader.line, @slips_in(cells))
   if cells.size != @width { return Found { line, entry: none, slips } }
-  Found { line, entry: Entry { cells: @columns.map(column => cells[column]) }, slips }
+  Found { line, entry: Entry.new(@kind, line, @columns.map(column => cells[column])), slips }
 }
 
 fn Entries.slips_in(self, cells: [Text]) -> List<Slip> {

@@ -9,21 +9,16 @@ import ./sheet_layout {
 import ./sheet_rules { amount_in, are_values_for, can_declare_row }
 import ./tables { Version }
 
-pub spec fn lab_headings() -> List<List<u8>> {
-  ["food".bytes, "nutrient".bytes, "amount".bytes, "unit".bytes, "per".bytes]
-}
-
 pub spec fn per_in(row: Row) -> List<u8> { row.cell(4) }
 
 // Whether every row is right, so that the sheet has to be declared.
 pub spec fn is_declarable(version: Version, portions: [Portion], sheet: [u8]) -> Bool {
-  is_well_formed(sheet, lab_headings())
-    and are_right(version, portions, rows_of(sheet, lab_headings()))
+  is_well_formed(sheet, :lab_results) and are_right(version, portions, rows_of(sheet, :lab_results))
 }
 
 // Whether `output` is a header and then each portion's values, in order, and no more.
 pub spec fn is_declared(version: Version, portions: [Portion], sheet: [u8], output: [u8]) -> Bool {
-  has_labels(version, portions, rows_of(sheet, lab_headings()), portions.size, table_of(output))
+  has_labels(version, portions, rows_of(sheet, :lab_results), portions.size, table_of(output))
 }
 
 pub spec fn are_right(version: Version, portions: [Portion], rows: [Row]) -> Bool {

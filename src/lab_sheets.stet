@@ -1,12 +1,11 @@
 // Turns a CSV sheet of lab results into the values to print for each portion.
 import ./amounts { Amount }
-import ./entries { Entries, Entry }
-import ./lab_rules {
-  are_right, has_labels, is_label, is_line, lab_headings, per_in, quantity_in, suits_portions,
-}
+import ./entries { Entries }
+import ./lab_rules { are_right, has_labels, is_label, is_line, per_in, quantity_in, suits_portions }
 import ./names { check_ends }
 import ./portions { Portion, Portions }
 import ./problems { BadEntry, Problem, Refused }
+import ./sheet_kinds { Entry }
 import ./sheet_layout { Row, bytes_of, is_well_formed, lists, rows_of }
 import ./sheet_rules { amount_in, can_declare_row, unit_in }
 import ./sheet_writer { SheetWriter }
@@ -31,7 +30,7 @@ pub fn declare(version: Version, portions: Portions, sheet: Str) -> Text {
   labels = labels_from(version, portions, sheet)
   var output = SheetWriter.new()
   output.add(["food", "portion", "nutrient", "declared", "percent"])
-  spec rows = rows_of(sheet, lab_headings())
+  spec rows = rows_of(sheet, :lab_results)
   for at, label in labels {
     invariant has_labels(version, portions.list, rows, at, output.rows())
 
@@ -55,20 +54,20 @@ fn add_lines(edit output: SheetWriter, label: Label) {
 fn labels_from(version: Version, portions: Portions, sheet: Str) -> List<Label> {
   claim succeeds == lab_rules.is_declarable(version, portions.list, sheet)
   claim if succeeds {
-    are_labels(version, portions.list, rows_of(sheet, lab_headings()), result)
+    are_labels(version, portions.list, rows_of(sheet, :lab_results), result)
   }
 
   var labels = List.filled(portions.list.size, List<List<Text>>())
   var problems = List<Problem>(), seen = Set<(Text, Text)>()
 
   {
-    var unread = Entries.of(sheet, ["food", "nutrient", "amount", "unit", "per"])
+    var unread = Entries.of(sheet, :lab_results)
     spec var done: List<Row> = []
     spec var has_no_slips = true
     while unread.next() is some(found) {
       invariant (has_no_slips and unread.is_rest_well_formed())
-        == is_well_formed(sheet, lab_headings())
-      invariant if has_no_slips { done + unread.remaining() == rows_of(sheet, lab_headings()) }
+        == is_well_formed(sheet, :lab_results)
+      invariant if has_no_slips { done + unread.remaining() == rows_of(sheet, :lab_results) }
       invariant every key: (Text, Text) { seen.has(key) == lists(done, key.0, key.1) }
       invariant problems.is_empty() == (has_no_slips and are_right(version, portions.list, done))
       invariant labels.size == portions.list.size
@@ -83,7 +82,7 @@ fn labels_from(version: Version, portions: Portions, sheet: Str) -> List<Label> 
       entry = found.entry else continue
       spec earlier = done
       spec done += [entry.row()]
-      (food, nutrient) = (entry.cells[0], entry.cells[1])
+      (food, nutrient) = (entry.food(), entry.name())
       is_new = seen.add((food, nutrient))
       if not found.slips.is_empty() { continue }
       {
@@ -107,24 +106,23 @@ fn labels_from(version: Version, portions: Portions, sheet: Str) -> List<Label> 
 
 // Adds a line to the label of each portion of the entry's food.
 fn add_to_labels(edit labels: List<Label>, version: Version, portions: Portions, entry: Entry) {
-  proved require labels.size == portions.list.size
+  proved require entry.kind == :lab_results and labels.size == portions.list.size
   claim labels.size == portions.list.size
   claim succeeds == suits_portions(version, portions.list, entry.row())
   claim if succeeds {
     have_row_added(version, portions.list, entry.row(), old labels, labels)
   }
 
-  [food, nutrient, number, unit, per_text] =
-    entry.cells else panic("an entry has a cell for each column")
+  (food, nutrient) = (entry.food(), entry.name())
   spec row = entry.row()
   prove row.food() == food
     and row.name() == nutrient
-    and amount_in(row) == number
-    and unit_in(row) == unit
-    and per_in(row) == per_text
-  amount = Amount.read(number, unit) else fail BadEntry.not_a_number(number)
+    and amount_in(row) == entry.amount()
+    and unit_in(row) == entry.unit()
+    and per_in(row) == entry.per()
+  amount = Amount.read(entry.amount(), entry.unit()) else fail BadEntry.not_a_number(entry.amount())
   positions = portions.positions_of(food) else fail BadEntry.no_portion(food)
-  per = portions.read_size(food, per_text) else fail BadEntry.not_a_size(per_text)
+  per = portions.read_size(food, entry.per()) else fail BadEntry.not_a_size(entry.per())
   for count, at in positions {
     invariant labels.size == portions.list.size
     invariant every other, portion in portions.list {

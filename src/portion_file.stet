@@ -1,7 +1,7 @@
 // Reads a CSV file of portions.
 import ./entries { Entries }
 import ./names { check_ends }
-import ./portion_rules { are_portions_of, are_right, portion_headings }
+import ./portion_rules { are_portions_of, are_right }
 import ./portions { Portion, Portions }
 import ./problems { Problem, Refused }
 import ./sheet_layout { Row, is_well_formed, lists, rows_of }
@@ -16,15 +16,12 @@ pub fn read(file: Str) -> Portions {
   var problems = List<Problem>(), seen = Set<(Text, Text)>()
 
   {
-    var unread = Entries.of(file, ["food", "portion", "size"])
+    var unread = Entries.of(file, :portions)
     spec var done: List<Row> = []
     spec var has_no_slips = true
     while unread.next() is some(found) {
-      invariant (has_no_slips and unread.is_rest_well_formed())
-        == is_well_formed(file, portion_headings())
-      invariant if has_no_slips {
-        done + unread.remaining() == rows_of(file, portion_headings())
-      }
+      invariant (has_no_slips and unread.is_rest_well_formed()) == is_well_formed(file, :portions)
+      invariant if has_no_slips { done + unread.remaining() == rows_of(file, :portions) }
 
       invariant every key: (Text, Text) { seen.has(key) == lists(done, key.0, key.1) }
       invariant problems.is_empty() == (has_no_slips and are_right(done))
@@ -36,7 +33,7 @@ pub fn read(file: Str) -> Portions {
       }
 
       entry = found.entry else continue
-      [food, name, size_text] = entry.cells else panic("an entry has a cell for each column")
+      (food, name, size_text) = (entry.food(), entry.name(), entry.size())
       if found.slips.is_empty() and mistake_in(food, name, size_text, seen) is some(message) {
         problems.push(Problem { line: found.line, message })
       }

@@ -4,18 +4,16 @@ import ./portions { Portion }
 import ./sheet_layout { Row, has_invisible_end, is_blank_text, is_well_formed, lists, rows_of }
 import ./sizes { Extent }
 
-pub spec fn portion_headings() -> List<List<u8>> { ["food".bytes, "portion".bytes, "size".bytes] }
-
 pub spec fn size_in(row: Row) -> List<u8> { row.cell(2) }
 
 // Whether every row is right, so that the file has to be accepted.
 pub spec fn is_valid(file: [u8]) -> Bool {
-  is_well_formed(file, portion_headings()) and are_right(rows_of(file, portion_headings()))
+  is_well_formed(file, :portions) and are_right(rows_of(file, :portions))
 }
 
 // Whether there's a portion for each row of the file, in order, and no more.
 pub spec fn is_read_as(file: [u8], portions: [Portion]) -> Bool {
-  are_portions_of(rows_of(file, portion_headings()), portions)
+  are_portions_of(rows_of(file, :portions), portions)
 }
 
 pub spec fn are_right(rows: [Row]) -> Bool {

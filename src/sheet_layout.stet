@@ -2,10 +2,19 @@
 // own definition of the cells of a text.
 import csv
 import system
+import ./sheet_kinds { SheetKind }
 
 // A row's cells in the columns that its kind of sheet needs. The first is always the food, and the
 // second names one of that food's nutrients or portions.
 pub spec data Row { cells: List<List<u8>> }
+
+pub spec fn needed_headings(kind: SheetKind) -> List<List<u8>> {
+  match kind {
+    :amounts => ["food".bytes, "nutrient".bytes, "amount".bytes, "unit".bytes]
+    :lab_results => ["food".bytes, "nutrient".bytes, "amount".bytes, "unit".bytes, "per".bytes]
+    :portions => ["food".bytes, "portion".bytes, "size".bytes]
+  }
+}
 
 pub spec fn Row.cell(self, at: Int) -> List<u8> { @cells.get(at) else [] }
 
@@ -33,24 +42,31 @@ pub spec fn headings_of(sheet: [u8]) -> List<List<u8>> {
   header.map(cell => cell.trim().lower_ascii())
 }
 
-// Which column has each of these headings. A heading that's missing is beyond the last.
-pub spec fn columns_of(sheet: [u8], names: [List<u8>]) -> List<Int> {
+// Which column has each heading that's needed. One that's missing is beyond the last.
+pub spec fn columns_of(sheet: [u8], kind: SheetKind) -> List<Int> {
   headings = headings_of(sheet)
-  names.map(name => headings.find(name) else headings.size)
+  needed_headings(kind).map(name => headings.find(name) else headings.size)
 }
 
-// Whether it's CSV with a cell under each heading, the named columns, no heading twice, no joined
-// rows, no split amount, no `per` beside amounts unless it's named, and a food in each row.
-pub spec fn is_well_formed(sheet: [u8], names: [List<u8>]) -> Bool {
+// Whether it's CSV with a cell under each heading, the columns that it needs, no heading twice, no
+// joined rows, nothing that its kind rules out, and a food in each row.
+pub spec fn is_well_formed(sheet: [u8], kind: SheetKind) -> Bool {
   headings = headings_of(sheet)
   csv.is_table(csv.without_bom(sheet, true), ',', system.no_limit)
-    and every name in names { headings.has(name) }
+    and every name in needed_headings(kind) { headings.has(name) }
     and is_each_new(headings)
     and every cells in without_blank_rows(table_of(sheet)) { cells.size == headings.size }
     and not has_joined_rows(sheet)
-    and not (names.has("amount".bytes) and has_split_amount(sheet))
-    and not (names.has("amount".bytes) and has_per(sheet) and not names.has("per".bytes))
-    and every row in rows_of(sheet, names) { not is_blank_text(row.food()) }
+    and not is_ruled_out(sheet, kind)
+    and every row in rows_of(sheet, kind) { not is_blank_text(row.food()) }
+}
+
+spec fn is_ruled_out(sheet: [u8], kind: SheetKind) -> Bool {
+  match kind {
+    :amounts => has_split_amount(sheet) or has_per(sheet)
+    :lab_results => has_split_amount(sheet)
+    :portions => false
+  }
 }
 
 pub spec fn has_per(sheet: [u8]) -> Bool { headings_of(sheet).has("per".bytes) }
@@ -62,9 +78,9 @@ pub spec fn is_each_new(headings: [List<u8>]) -> Bool {
 }
 
 // Every row below the header that isn't blank, in order.
-pub spec fn rows_of(sheet: [u8], names: [List<u8>]) -> List<Row> {
+pub spec fn rows_of(sheet: [u8], kind: SheetKind) -> List<Row> {
   table = without_blank_rows(table_of(sheet))
-  if table.size == 0 { [] } else { rows_in(table[1..], columns_of(sheet, names)) }
+  if table.size == 0 { [] } else { rows_in(table[1..], columns_of(sheet, kind)) }
 }
 
 pub spec fn rows_in(table: [List<List<u8>>], columns: [Int]) -> List<Row> {

@@ -6,24 +6,19 @@ import ./notation { amount_value, is_limit_text }
 import ./sheet_layout { Row, has_invisible_end, has_per, is_well_formed, lists, rows_of, table_of }
 import ./tables { Version }
 
-pub spec fn amount_headings() -> List<List<u8>> {
-  ["food".bytes, "nutrient".bytes, "amount".bytes, "unit".bytes]
-}
-
 pub spec fn amount_in(row: Row) -> List<u8> { row.cell(2) }
 
 pub spec fn unit_in(row: Row) -> List<u8> { row.cell(3) }
 
 // Whether every row is right, so that the sheet has to be declared.
 pub spec fn is_declarable(version: Version, sheet: [u8]) -> Bool {
-  is_well_formed(sheet, amount_headings()) and are_right(version, rows_of(sheet, amount_headings()))
+  is_well_formed(sheet, :amounts) and are_right(version, rows_of(sheet, :amounts))
 }
 
 // Whether `output` is a header and then the values for each row of `sheet`, in order, and no more.
 // The amounts aren't scaled, so no output is right for a sheet that says what they're per.
 pub spec fn is_declared(version: Version, sheet: [u8], output: [u8]) -> Bool {
-  not has_per(sheet)
-    and has_values_for(version, rows_of(sheet, amount_headings()), table_of(output))
+  not has_per(sheet) and has_values_for(version, rows_of(sheet, :amounts), table_of(output))
 }
 
 pub spec fn are_right(version: Version, rows: [Row]) -> Bool {

@@ -1,14 +1,13 @@
 // Turns a CSV sheet of amounts per serving, exact or below a limit, into a sheet of the values to
 // print.
 import ./amounts { Amount }
-import ./entries { Entries, Entry }
+import ./entries { Entries }
 import ./names { check_ends }
 import ./notation { amount_value }
 import ./problems { BadEntry, Problem, Refused }
+import ./sheet_kinds { Entry }
 import ./sheet_layout { Row, bytes_of, is_well_formed, lists, rows_of }
-import ./sheet_rules {
-  amount_headings, amount_in, are_right, can_declare_row, has_values_for, is_output_for,
-}
+import ./sheet_rules { amount_in, are_right, can_declare_row, has_values_for, is_output_for }
 import ./sheet_writer { SheetWriter }
 import ./tables { Version }
 
@@ -22,17 +21,14 @@ pub fn declare(version: Version, sheet: Str) -> Text {
   output.add(["food", "nutrient", "declared", "percent"])
 
   {
-    var unread = Entries.of(sheet, ["food", "nutrient", "amount", "unit"])
+    var unread = Entries.of(sheet, :amounts)
     spec var done: List<Row> = []
     spec var has_no_slips = true
     while unread.next() is some(found) {
-      invariant (has_no_slips and unread.is_rest_well_formed())
-        == is_well_formed(sheet, amount_headings())
+      invariant (has_no_slips and unread.is_rest_well_formed()) == is_well_formed(sheet, :amounts)
 
       // No row is skipped or read twice.
-      invariant if has_no_slips {
-        done + unread.remaining() == rows_of(sheet, amount_headings())
-      }
+      invariant if has_no_slips { done + unread.remaining() == rows_of(sheet, :amounts) }
 
       invariant every key: (Text, Text) { seen.has(key) == lists(done, key.0, key.1) }
       invariant problems.is_empty() == (has_no_slips and are_right(version, done))
@@ -46,7 +42,7 @@ pub fn declare(version: Version, sheet: Str) -> Text {
       // A row with a slip is listed just once, but a later row can still repeat it.
       entry = found.entry else continue
       spec done += [entry.row()]
-      (food, nutrient) = (entry.cells[0], entry.cells[1])
+      (food, nutrient) = (entry.food(), entry.name())
       is_new = seen.add((food, nutrient))
       if not found.slips.is_empty() { continue }
       {
@@ -67,14 +63,14 @@ pub fn declare(version: Version, sheet: Str) -> Text {
 }
 
 fn declared_row(version: Version, entry: Entry) -> List<Text> {
+  proved require entry.kind == :amounts
   claim succeeds == can_declare_row(version, entry.row(), amount_value(amount_in(entry.row())))
   claim if succeeds {
     result.size == 4 and is_output_for(version, entry.row(), bytes_of(result))
   }
 
-  [food, nutrient, number, unit] = entry.cells else panic("an entry has a cell for each column")
-  amount = Amount.read(number, unit) else fail BadEntry.not_a_number(number)
+  amount = Amount.read(entry.amount(), entry.unit()) else fail BadEntry.not_a_number(entry.amount())
   proof sheet_rules.has_one_amount(entry.row(), amount.quantity.value(), amount)
-  values = version.declare(nutrient, amount)
-  [food, nutrient, values.amount_text(), values.percent_text() else ""]
+  values = version.declare(entry.name(), amount)
+  [entry.food(), entry.name(), values.amount_text(), values.percent_text() else ""]
 }
