@@ -1,57 +1,26 @@
 // Reads the rows of a CSV sheet about foods, one at a time.
 import csv
 import system
+import ./faults { Fault }
 import ./problems { Problem }
+import ./row_checks { Layout, layout_faults, may_be_joined }
 import ./sheet_kinds { Entry, SheetKind }
 import ./sheet_layout {
-  Row, bytes_of, headings_of, holds_a_row, is_blank_row, is_each_new, is_text_at, is_well_formed,
+  Row, bytes_of, headings_of, is_blank_row, is_each_new, is_text_at, is_well_formed,
   needed_headings, rows_in, rows_of, without_blank_rows,
 }
 
 // A row with a cell too many or too few has no entry, since any of its cells may be out of place.
-pub data Found { line: Int, entry: Entry?, slips: List<Slip> }
+pub data Found { line: Int, entry: Entry?, faults: List<Fault> }
 
-// What can be wrong with a row, whatever the tables say.
-pub type Slip = wrong_cell_count | joined_rows | no_food | split_amount
+// The entries that haven't been read yet.
+pub type Entries { pub readonly kind: SheetKind, reader: csv.Reader, layout: Layout }
+  claim reads_any_row(@reader) and @layout.columns.size == needed_headings(@kind).size
 
-pub Slip is Shown {
-  fn text(self) -> Text {
-    match self {
-      :wrong_cell_count => "{csv.ErrorKind.wrong_cell_count.message()}"
-      :joined_rows =>
-        "a cell has a line break and a whole row's commas, so a stray quote may have joined rows"
-      :no_food => "the food is missing"
-      :split_amount => "there's text under the blank heading after amount, and a comma in the amount may be the cause"
-    }
-  }
-}
-
-pub fn Found.slips_problem(self) -> Problem {
-  Problem { line: @line, message: @slips.map(slip => "{slip}").join("; ") }
-}
-
-// The entries that haven't been read yet. `width` is the number of headings, and `columns` says
-// which has each cell of an entry. `after_amount` is the column with a blank heading there, if any.
-pub type Entries {
-  pub readonly kind: SheetKind,
-  reader: csv.Reader,
-  width: Int,
-  columns: List<Int>,
-  after_amount: Int?,
-}
-  claim reads_any_row(@reader) and @columns.size == needed_headings(@kind).size
-
-pub spec fn Entries.remaining(self) -> List<Row> { rows_in(unread(@reader), @columns) }
+pub spec fn Entries.remaining(self) -> List<Row> { rows_in(unread(@reader), @layout.columns) }
 
 pub spec fn Entries.is_rest_well_formed(self) -> Bool {
-  is_rest_csv(@reader) and every cells in unread(@reader) { @has_no_slip(cells) }
-}
-
-spec fn Entries.has_no_slip(self, cells: [List<u8>]) -> Bool {
-  cells.size == @width
-    and not holds_a_row(cells, @width)
-    and is_text_at(cells, @columns[0])
-    and not (@after_amount is some(column) and is_text_at(cells, column))
+  is_rest_csv(@reader) and every cells in unread(@reader) { @layout.fits(cells) }
 }
 
 spec fn unread(reader: csv.Reader) -> List<List<List<u8>>> {
@@ -84,7 +53,7 @@ pub fn Entries.of(sheet: Str, kind: SheetKind) -> Entries fails Problem {
   prove every at, heading in headings { heading == headings_of(sheet)[at] }
   line = reader.line
   if not header.is_empty() and may_be_joined(reader.row, header.size) {
-    fail Problem { line, message: "{Slip.joined_rows}" }
+    fail Problem { line, message: "{Fault.joined_rows}" }
   }
 
   if has_repeat(headings) { fail csv_problem(line, :duplicate_column) }
@@ -109,47 +78,32 @@ pub fn Entries.of(sheet: Str, kind: SheetKind) -> Entries fails Problem {
 
   prove (kind.has_amounts and sheet_layout.has_split_amount(sheet))
     == (after_amount is some(blank) and any cells in unread(reader) { is_text_at(cells, blank) })
-  Entries { kind, reader, width: headings.size, columns, after_amount }
+  Entries { kind, reader, layout: Layout { width: headings.size, columns, after_amount } }
 }
 
 // Fails if the rest of the sheet can't be read.
 pub fn Entries.next(edit self) -> Found? fails Problem {
   claim (old self).is_rest_well_formed()
     == (succeeds
-      and (result is not some(found) or found.slips.is_empty())
+      and (result is not some(found) or found.faults.is_empty())
       and @is_rest_well_formed())
   claim if succeeds {
     match result {
       some(Found { entry: some(entry), .. }) =>
         entry.kind == @kind and (old self).remaining() == [entry.row()] + @remaining()
-      some(found) => not found.slips.is_empty()
+      some(found) => not found.faults.is_empty()
       none => (old self).remaining().size == 0 and @is_rest_well_formed()
     }
   }
 
   cells = try next_cells(edit @reader)
-  (line, slips) = (@reader.line, @slips_in(cells))
-  if cells.size != @width { return Found { line, entry: none, slips } }
-  Found { line, entry: Entry.new(@kind, line, @columns.map(column => cells[column])), slips }
-}
-
-fn Entries.slips_in(self, cells: [Text]) -> List<Slip> {
-  var slips = List<Slip>()
-  if cells.size != @width { slips.push(:wrong_cell_count) }
-  if may_be_joined(@reader.row, @width) { slips.push(:joined_rows) }
-  if cells.get(@columns[0]) is some(food) and food.is_blank() { slips.push(:no_food) }
-  if @after_amount is some(column) and cells.get(column) is some(cell) and not cell.is_blank() {
-    slips.push(:split_amount)
+  (line, faults) = (@reader.line, layout_faults(@layout, cells, @reader.row))
+  if cells.size != @layout.width { return Found { line, entry: none, faults } }
+  Found {
+    line,
+    entry: Entry.new(@kind, line, @layout.columns.map(column => cells[column])),
+    faults,
   }
-
-  slips
-}
-
-// The cells mustn't be trimmed, since the line feed may be at the start or the end of one.
-fn may_be_joined(cells: [Text], width: Int) -> Bool {
-  claim result == holds_a_row(bytes_of(cells), width)
-
-  cells.any(cell => cell.has('\n') and cell.bytes.count(byte => byte == ',') + 1 >= width)
 }
 
 // Returns the cells of the next row that isn't blank, without the spaces around them, which

@@ -1,10 +1,11 @@
 // Turns a CSV sheet of lab results into the values to print for each portion.
 import ./amounts { Amount }
 import ./entries { Entries }
+import ./faults { Fault, entry_message, layout_message }
 import ./lab_rules { are_right, has_labels, is_label, is_line, per_in, quantity_in, suits_portions }
-import ./names { check_ends }
 import ./portions { Portion, Portions }
-import ./problems { BadEntry, Problem, Refused }
+import ./problems { Problem, Refused }
+import ./row_checks { check_names }
 import ./sheet_kinds { Entry }
 import ./sheet_layout { Row, bytes_of, is_well_formed, lists, rows_of }
 import ./sheet_rules { amount_in, can_declare_row, unit_in }
@@ -73,9 +74,9 @@ fn labels_from(version: Version, portions: Portions, sheet: Str) -> List<Label> 
       invariant labels.size == portions.list.size
       invariant if problems.is_empty() { are_labels(version, portions.list, done, labels) }
 
-      if not found.slips.is_empty() {
+      if not found.faults.is_empty() {
         spec has_no_slips = false
-        problems.push(found.slips_problem())
+        problems.push(Problem { line: found.line, message: layout_message(found.faults) })
       }
 
       // A row with a slip is listed just once, but a later row can still repeat it.
@@ -84,15 +85,14 @@ fn labels_from(version: Version, portions: Portions, sheet: Str) -> List<Label> 
       spec done += [entry.row()]
       (food, nutrient) = (entry.food(), entry.name())
       is_new = seen.add((food, nutrient))
-      if not found.slips.is_empty() { continue }
+      if not found.faults.is_empty() { continue }
       {
-        check_ends("food", food)
-        if not is_new { fail BadEntry.repeated }
+        check_names(entry, is_repeat: not is_new)
         spec before = labels
         add_to_labels(edit labels, version, portions, entry)
         proof labels_grow(version, portions.list, earlier, entry.row(), before, labels)
-      } catch e {
-        problems.push(Problem { line: found.line, message: "{nutrient}: {e}" })
+      } catch fault {
+        problems.push(Problem { line: found.line, message: entry_message(entry, fault) })
       }
     }
   } catch problem {
@@ -120,9 +120,9 @@ fn add_to_labels(edit labels: List<Label>, version: Version, portions: Portions,
     and amount_in(row) == entry.amount()
     and unit_in(row) == entry.unit()
     and per_in(row) == entry.per()
-  amount = Amount.read(entry.amount(), entry.unit()) else fail BadEntry.not_a_number(entry.amount())
-  positions = portions.positions_of(food) else fail BadEntry.no_portion(food)
-  per = portions.read_size(food, entry.per()) else fail BadEntry.not_a_size(entry.per())
+  amount = Amount.read(entry.amount(), entry.unit()) else fail Fault.invalid_amount(entry.amount())
+  positions = portions.positions_of(food) else fail Fault.food_without_portion(food)
+  per = portions.read_size(food, entry.per()) else fail Fault.invalid_per(entry.per())
   for count, at in positions {
     invariant labels.size == portions.list.size
     invariant every other, portion in portions.list {
@@ -148,7 +148,7 @@ fn add_to_labels(edit labels: List<Label>, version: Version, portions: Portions,
       version.declare(nutrient, scaled)
     } catch e {
       prove not can_declare_row(version, row, quantity_in(portion, portions.list, row))
-      fail BadEntry.in_portion(portion.name, "{e}")
+      fail Fault.in_portion(portion.name, "{e}")
     }
 
     (declared, percent) = (values.amount_text(), values.percent_text() else "")

@@ -1,22 +1,14 @@
 // Checks the names of foods and portions.
+import ./faults { Fault }
 import ./sheet_layout { has_invisible_end }
 
-pub data InvisibleEnd { column: Text, char: Char }
-
-pub InvisibleEnd is Shown {
-  fn text(self) -> Text {
-    code = Int(@char).hex(4).upper_ascii()
-    "the {@column} begins or ends with the invisible character U+{code}"
-  }
-}
-
 // A name with an invisible end looks just like one that it doesn't match.
-pub fn check_ends(column: Str, name: Str) fails InvisibleEnd {
+pub fn check_ends(column: Str, name: Str) fails Fault {
   claim fails == has_invisible_end(name)
 
   (first, last) = ends_of(name) else return
-  if is_invisible(first) { fail InvisibleEnd { column, char: first } }
-  if is_invisible(last) { fail InvisibleEnd { column, char: last } }
+  if is_invisible(first) { fail :invisible_end(column, first) }
+  if is_invisible(last) { fail :invisible_end(column, last) }
 }
 
 fn ends_of(name: Str) -> (Char, Char)? {

@@ -1,11 +1,12 @@
 // Reads a CSV file of portions.
 import ./entries { Entries }
-import ./names { check_ends }
+import ./faults { Fault, entry_message, layout_message }
 import ./portion_rules { are_portions_of, are_right }
 import ./portions { Portion, Portions }
 import ./problems { Problem, Refused }
+import ./row_checks { check_names }
 import ./sheet_layout { Row, is_well_formed, lists, rows_of }
-import ./sizes { FoodSize, WrittenSize, size_advice, size_of_unit }
+import ./sizes { FoodSize, WrittenSize, size_of_unit }
 
 // Returns a portion for every row of `file`, or fails with Refused.
 pub fn read(file: Str) -> Portions {
@@ -27,15 +28,20 @@ pub fn read(file: Str) -> Portions {
       invariant problems.is_empty() == (has_no_slips and are_right(done))
       invariant if problems.is_empty() { are_portions_of(done, portions.list) }
 
-      if not found.slips.is_empty() {
+      if not found.faults.is_empty() {
         spec has_no_slips = false
-        problems.push(found.slips_problem())
+        problems.push(Problem { line: found.line, message: layout_message(found.faults) })
       }
 
       entry = found.entry else continue
       (food, name, size_text) = (entry.food(), entry.name(), entry.size())
-      if found.slips.is_empty() and mistake_in(food, name, size_text, seen) is some(message) {
-        problems.push(Problem { line: found.line, message })
+      if found.faults.is_empty() {
+        {
+          check_names(entry, is_repeat: seen.has((food, name)))
+          check_size(food, size_text, seen)
+        } catch fault {
+          problems.push(Problem { line: found.line, message: entry_message(entry, fault) })
+        }
       }
 
       // A wrong row still names its portion, so that the rows measured in it aren't listed too.
@@ -59,19 +65,9 @@ pub fn read(file: Str) -> Portions {
 }
 
 // `earlier` has the food and the portion of each row above this one.
-fn mistake_in(food: Str, name: Str, size: Str, earlier: Set<(Text, Text)>) -> Text? {
-  if name.is_blank() { return "the portion is missing" }
-  check_ends("food", food) catch e { return "{e}" }
-  check_ends("portion", name) catch e { return "{e}" }
-  if size_of_unit(name) is not none { return "{name}: a portion can't have the name of a unit" }
-  if earlier.has((food, name)) { return "{name}: this food already has this portion" }
-  written = WrittenSize.read(size)
-    else return "{name}: expected a size above 0, such as 40 g or 6 serving, but found \"{size}\""
-      + size_advice(size)
-
+fn check_size(food: Str, size: Str, earlier: Set<(Text, Text)>) fails Fault {
+  written = WrittenSize.read(size) else fail :invalid_size(size)
   if size_of_unit(written.measure) is none and not earlier.has((food, written.measure)) {
-    return "{name}: \"{written.measure}\" isn't g, kg, ml, mL, l, L or an earlier portion of this food"
+    fail :unknown_measure(written.measure)
   }
-
-  none
 }

@@ -2,6 +2,7 @@
 // own definition of the cells of a text.
 import csv
 import system
+import ./notation { unit_extent }
 import ./sheet_kinds { SheetKind }
 
 // A row's cells in the columns that its kind of sheet needs. The first is always the food, and the
@@ -100,6 +101,14 @@ pub spec fn is_blank_row(cells: [List<u8>]) -> Bool {
 // Whether it's empty or only spaces, including Unicode's, such as the no-break space.
 pub spec fn is_blank_text(text: [u8]) -> Bool {
   every char in utf8_chars(text) { is_blank_char(char) }
+}
+
+// Whether the row's names would do, if no other row had them. A blank food is a fault of layout.
+pub spec fn has_right_names(row: Row, kind: SheetKind) -> Bool {
+  not has_invisible_end(row.food())
+    and if kind == :portions {
+      has_visible_ends(row.name()) and unit_extent(row.name()) is none
+    }
 }
 
 // Whether it isn't blank, and its first and last characters can be seen.

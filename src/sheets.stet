@@ -2,9 +2,10 @@
 // print.
 import ./amounts { Amount }
 import ./entries { Entries }
-import ./names { check_ends }
+import ./faults { Fault, entry_message, layout_message }
 import ./notation { amount_value }
-import ./problems { BadEntry, Problem, Refused }
+import ./problems { Problem, Refused }
+import ./row_checks { check_names }
 import ./sheet_kinds { Entry }
 import ./sheet_layout { Row, bytes_of, is_well_formed, lists, rows_of }
 import ./sheet_rules { amount_in, are_right, can_declare_row, has_values_for, is_output_for }
@@ -34,9 +35,9 @@ pub fn declare(version: Version, sheet: Str) -> Text {
       invariant problems.is_empty() == (has_no_slips and are_right(version, done))
       invariant if problems.is_empty() { has_values_for(version, done, output.rows()) }
 
-      if not found.slips.is_empty() {
+      if not found.faults.is_empty() {
         spec has_no_slips = false
-        problems.push(found.slips_problem())
+        problems.push(Problem { line: found.line, message: layout_message(found.faults) })
       }
 
       // A row with a slip is listed just once, but a later row can still repeat it.
@@ -44,13 +45,12 @@ pub fn declare(version: Version, sheet: Str) -> Text {
       spec done += [entry.row()]
       (food, nutrient) = (entry.food(), entry.name())
       is_new = seen.add((food, nutrient))
-      if not found.slips.is_empty() { continue }
+      if not found.faults.is_empty() { continue }
       {
-        check_ends("food", food)
-        if not is_new { fail BadEntry.repeated }
+        check_names(entry, is_repeat: not is_new)
         output.add(declared_row(version, entry))
-      } catch e {
-        problems.push(Problem { line: found.line, message: "{nutrient}: {e}" })
+      } catch fault {
+        problems.push(Problem { line: found.line, message: entry_message(entry, fault) })
       }
     }
   } catch problem {
@@ -69,8 +69,8 @@ fn declared_row(version: Version, entry: Entry) -> List<Text> {
     result.size == 4 and is_output_for(version, entry.row(), bytes_of(result))
   }
 
-  amount = Amount.read(entry.amount(), entry.unit()) else fail BadEntry.not_a_number(entry.amount())
+  amount = Amount.read(entry.amount(), entry.unit()) else fail Fault.invalid_amount(entry.amount())
   proof sheet_rules.has_one_amount(entry.row(), amount.quantity.value(), amount)
-  values = version.declare(entry.name(), amount)
+  values = version.declare(entry.name(), amount) catch e { fail Fault.missing_rule(e) }
   [entry.food(), entry.name(), values.amount_text(), values.percent_text() else ""]
 }
