@@ -83,6 +83,7 @@ pub fn Entries.of(sheet: Str, kind: SheetKind) -> Entries fails Problem {
 
 // Fails if the rest of the sheet can't be read.
 pub fn Entries.next(edit self) -> Found? fails Problem {
+  claim @kind == old @kind
   claim (old self).is_rest_well_formed()
     == (succeeds
       and (result is not some(found) or found.faults.is_empty())

@@ -1,13 +1,11 @@
 // Turns a CSV sheet of lab results into the values to print for each portion.
 import ./amounts { Amount }
-import ./entries { Entries }
-import ./faults { Fault, entry_message, layout_message }
+import ./faults { Fault }
 import ./lab_rules { are_right, has_labels, is_label, is_line, per_in, quantity_in, suits_portions }
 import ./portions { Portion, Portions }
-import ./problems { Problem, Refused }
-import ./row_checks { check_names }
 import ./sheet_kinds { Entry }
-import ./sheet_layout { Row, bytes_of, is_well_formed, lists, rows_of }
+import ./sheet_layout { Row, bytes_of, rows_of }
+import ./sheet_reader { SheetReader }
 import ./sheet_rules { amount_in, can_declare_row, unit_in }
 import ./sheet_writer { SheetWriter }
 import ./tables { Version }
@@ -59,48 +57,27 @@ fn labels_from(version: Version, portions: Portions, sheet: Str) -> List<Label> 
   }
 
   var labels = List.filled(portions.list.size, List<List<Text>>())
-  var problems = List<Problem>(), seen = Set<(Text, Text)>()
-
-  {
-    var unread = Entries.of(sheet, :lab_results)
-    spec var done: List<Row> = []
-    spec var has_no_slips = true
-    while unread.next() is some(found) {
-      invariant (has_no_slips and unread.is_rest_well_formed())
-        == is_well_formed(sheet, :lab_results)
-      invariant if has_no_slips { done + unread.remaining() == rows_of(sheet, :lab_results) }
-      invariant every key: (Text, Text) { seen.has(key) == lists(done, key.0, key.1) }
-      invariant problems.is_empty() == (has_no_slips and are_right(version, portions.list, done))
-      invariant labels.size == portions.list.size
-      invariant if problems.is_empty() { are_labels(version, portions.list, done, labels) }
-
-      if not found.faults.is_empty() {
-        spec has_no_slips = false
-        problems.push(Problem { line: found.line, message: layout_message(found.faults) })
-      }
-
-      // A row with a slip is listed just once, but a later row can still repeat it.
-      entry = found.entry else continue
-      spec earlier = done
-      spec done += [entry.row()]
-      (food, nutrient) = (entry.food(), entry.name())
-      is_new = seen.add((food, nutrient))
-      if not found.faults.is_empty() { continue }
-      {
-        check_names(entry, is_repeat: not is_new)
-        spec before = labels
-        add_to_labels(edit labels, version, portions, entry)
-        proof labels_grow(version, portions.list, earlier, entry.row(), before, labels)
-      } catch fault {
-        problems.push(Problem { line: found.line, message: entry_message(entry, fault) })
-      }
+  var reader = SheetReader.of(sheet, :lab_results)
+  while reader.next() is some(entry) {
+    invariant reader.reads(sheet, :lab_results) and labels.size == portions.list.size
+    invariant if reader.is_refused() {
+      not lab_rules.is_declarable(version, portions.list, sheet)
+    } else {
+      are_right(version, portions.list, reader.done)
+        and are_labels(version, portions.list, reader.done, labels)
     }
-  } catch problem {
-    problems.push(problem)
+
+    spec earlier = reader.done[..max(reader.done.size - 1, 0)]
+    spec before = labels
+    {
+      add_to_labels(edit labels, version, portions, entry)
+      proof labels_grow(version, portions.list, earlier, entry.row(), before, labels)
+    } catch fault {
+      reader.refuse(entry, fault)
+    }
   }
 
-  prove problems.is_empty() == lab_rules.is_declarable(version, portions.list, sheet)
-  if not problems.is_empty() { fail Refused { problems } }
+  reader.finish()
   labels
 }
 

@@ -57,7 +57,11 @@ internal fn Portions.positions_of(self, food: Str) -> read List<Size>? {
 pub fn Portions.read_size(self, food: Str, text: Str) -> FoodSize? {
   claim result?.value() == size_among(@list, food, text)
 
-  written = try WrittenSize.read(text)
+  @size_of(food, try WrittenSize.read(text))
+}
+
+// Returns none if the measure is neither a unit nor one of the food's portions.
+internal fn Portions.size_of(self, food: Str, written: WrittenSize) -> FoodSize? {
   if size_of_unit(written.measure) is some(unit) { return unit.times(written.count) }
   at = try @by_name.get((food, written.measure))
   @list[at].size.times(written.count)

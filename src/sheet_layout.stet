@@ -103,6 +103,17 @@ pub spec fn is_blank_text(text: [u8]) -> Bool {
   every char in utf8_chars(text) { is_blank_char(char) }
 }
 
+// Whether nothing is wrong with the sheet, apart from what its amounts or sizes may say.
+pub spec fn passes_checks(sheet: [u8], kind: SheetKind) -> Bool {
+  is_well_formed(sheet, kind) and are_named_rightly(rows_of(sheet, kind), kind)
+}
+
+pub spec fn are_named_rightly(rows: [Row], kind: SheetKind) -> Bool {
+  every at, row in rows {
+    has_right_names(row, kind) and not lists(rows[..at], row.food(), row.name())
+  }
+}
+
 // Whether the row's names would do, if no other row had them. A blank food is a fault of layout.
 pub spec fn has_right_names(row: Row, kind: SheetKind) -> Bool {
   not has_invisible_end(row.food())
