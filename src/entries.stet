@@ -47,7 +47,8 @@ pub fn Entries.of(sheet: Str, kind: SheetKind) -> Entries fails Problem {
   }
 
   var reader = csv.reader(sheet, ',')
-  header = next_cells(edit reader) else []
+  has_header = next_filled_row(edit reader)
+  header: List<Text> = if has_header { reader.row.map(cell => cell.trim()) } else { [] }
   headings = header.map(cell => cell.lower_ascii())
   prove headings.size == headings_of(sheet).size
   prove every at, heading in headings { heading == headings_of(sheet)[at] }
@@ -97,29 +98,27 @@ pub fn Entries.next(edit self) -> Found? fails Problem {
     }
   }
 
-  cells = try next_cells(edit @reader)
-  (line, faults) = (@reader.line, layout_faults(@layout, cells, @reader.row))
-  if cells.size != @layout.width { return Found { line, entry: none, faults } }
-  Found {
-    line,
-    entry: Entry.new(@kind, line, @layout.columns.map(column => cells[column])),
-    faults,
-  }
+  if not next_filled_row(edit @reader) { return none }
+  row = @reader.row
+  (line, faults) = (@reader.line, layout_faults(@layout, row))
+  if row.size != @layout.width { return Found { line, entry: none, faults } }
+  cells: List<Text> = @layout.columns.map(column => row[column].trim())
+  Found { line, entry: Entry.new(@kind, line, cells), faults }
 }
 
-// Returns the cells of the next row that isn't blank, without the spaces around them, which
-// `reader.row` still has. Spreadsheets save a blank line as a row of empty cells.
-fn next_cells(edit reader: csv.Reader) -> List<Text>? {
+// Moves `reader.row` to the next row that isn't blank, if there is one. Spreadsheets save a blank
+// line as a row of empty cells.
+fn next_filled_row(edit reader: csv.Reader) -> Bool {
   proved require reads_any_row(reader)
   claim reads_any_row(reader)
   claim is_rest_csv(old reader) == (succeeds and is_rest_csv(reader))
   claim if succeeds {
     before = unread(old reader)
-    if result is some(cells) {
+    if result {
       before.size > 0
         and unread(reader) == before[1..]
-        and cells.size == before[0].size
-        and every at, cell in cells { cell == before[0][at].trim() }
+        and reader.row.size == before[0].size
+        and every at, cell in reader.row { cell == before[0][at] }
         and bytes_of(reader.row) == before[0]
     } else {
       before.size == 0 and unread(reader).size == 0 and is_rest_csv(reader)
@@ -130,12 +129,11 @@ fn next_cells(edit reader: csv.Reader) -> List<Text>? {
     invariant unread(reader) == unread(old reader)
 
     spec rows = csv.table_of(reader.remaining(), ',')
-    if not next_row(edit reader) { return none }
+    if not next_row(edit reader) { return false }
     proof sheet_layout.split_off_first(rows[0], rows[1..])
-    cells: List<Text> = reader.row.map(cell => cell.trim())
-    prove every at, cell in cells { cell == rows[0][at].trim() }
-    prove cells.all(cell => cell.is_empty()) == is_blank_row(rows[0])
-    if not cells.all(cell => cell.is_empty()) { return cells }
+    is_blank = reader.row.all(cell => cell.trim().is_empty())
+    prove is_blank == is_blank_row(rows[0])
+    if not is_blank { return true }
   }
 }
 

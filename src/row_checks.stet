@@ -17,14 +17,14 @@ pub spec fn Layout.fits(self, cells: [List<u8>]) -> Bool {
     and not (@after_amount is some(column) and is_text_at(cells, column))
 }
 
-// `cells` are the `untrimmed` ones without the spaces around them.
-pub fn layout_faults(layout: Layout, cells: [Text], untrimmed: [Text]) -> List<Fault> {
+// `cells` are the whole row, with the spaces around each.
+pub fn layout_faults(layout: Layout, cells: [Text]) -> List<Fault> {
   var faults = List<Fault>()
   if cells.size != layout.width { faults.push(:wrong_cell_count) }
-  if may_be_joined(untrimmed, layout.width) { faults.push(:joined_rows) }
-  if cells.get(layout.columns[0]) is some(food) and food.is_blank() { faults.push(:no_food) }
+  if may_be_joined(cells, layout.width) { faults.push(:joined_rows) }
+  if cells.get(layout.columns[0]) is some(food) and food.trim().is_blank() { faults.push(:no_food) }
   if layout.after_amount is some(column) and cells.get(column) is some(cell) {
-    if not cell.is_blank() { faults.push(:split_amount) }
+    if not cell.trim().is_blank() { faults.push(:split_amount) }
   }
 
   faults
