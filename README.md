@@ -1,55 +1,100 @@
 # Label value rounding
 
-A Stet library that turns exact nutrient amounts into the rounded values and percentages that a food
-label prints, by versioned tables that you write. A small command runs it on files. It knows no
-country's rules, and the tables in examples/ are made up.
+Food labels show rounded figures, and the rules for rounding them change over time. This Stet library
+turns exact nutrient amounts into the values and percentages that a label prints, by versioned tables
+that you write. A small command runs it on files. It knows no country's rules, and the tables here and
+in examples/ are made up.
 
-## The command
+## From a table to a label
+
+First write your rules in a table file. This one is examples/first_table.txt:
+
+    version 2020
+      nutrient fat in g
+        amount below 0.5 -> fixed 0
+        amount from 0.5  -> nearest 0.5 ties up trim
+        reference 78 g basis declared
+        percent any -> nearest 1 ties up
+
+It says that less than 0.5 g of fat prints as 0 g, and that any more is rounded to the nearest 0.5 g.
+The percentage is the rounded amount's share of 78 g a day.
+
+Then list the amounts per serving in a CSV file. This one is examples/first_amounts.csv:
+
+    food,nutrient,amount,unit
+    oat bar,fat,2.25,g
+    soup,fat,499,mg
+
+In this folder, build the command, and give it the table file, the version to use and the amounts:
 
     stet build -o tmp/labelround
-    tmp/labelround examples/tables.txt 2020 examples/amounts.csv
+    tmp/labelround examples/first_table.txt 2020 examples/first_amounts.csv
 
-prints
+It prints the values for the label:
 
     food,nutrient,declared,percent
-    oat bar,fat,2 g,3%
-    oat bar,fiber,less than 1 g,4%
-    oat bar,sugars,3.4 g,
-    oat bar,vitamin C,1.8 mg,less than 2%
-    soup,fat,0 g,1%
+    oat bar,fat,2.5 g,3%
+    soup,fat,0 g,0%
 
-Its arguments are the table file, the version to use, and a CSV file of amounts per serving, which
-defaults to standard input. The CSV needs the columns `food`, `nutrient`, `amount` and `unit`. An
-amount is a decimal of any length, such as `2.25`, or a fraction, such as `10/3`. Each row that
-isn't blank has to name its food, which is never taken from the row above, so unmerge merged cells.
+If any row is wrong or lacks a rule, it lists those rows and prints no values, as
+[What's refused](#whats-refused) explains. For a larger example with two versions, use
+examples/tables.txt and examples/amounts.csv.
 
-An amount in `g`, `mg`, `mcg` or `µg` is converted exactly to its nutrient's unit, if that's also one
-of these. Ranges and steps apply to the converted amount, and the label shows the table's unit. Any
-other unit, such as `IU`, `kJ` or `MG`, has to match exactly, as does the unit of a table's reference.
+## The table format
 
-A comma in an amount, as in `1,200` or `1,5`, splits it into two cells. So if the heading directly
-after `amount` is blank, a row with text in that column is wrong. Other extra columns are ignored,
-apart from `per`. **If a named column follows `amount`, the sheet can't show this slip.** Under
-`food,nutrient,unit,amount,note`, the row `soup,sodium,mg,1,200` is read as 1 mg, with the note 200.
+    version 2020
+      nutrient "dietary fiber" in g
+        amount below 0.5        -> fixed 0
+        amount from 0.5 below 1 -> say "less than 1 g" counts as 1
+        amount from 1           -> nearest 1 ties up
+        reference 28 g basis declared
+        percent any -> nearest 1 ties even
 
-Two stray quotes, such as hand-typed ditto marks, make one cell of all that's between them. So in a
-sheet or a portions file with N headings, a row is wrong if any one cell has both a line feed and at
-least N − 1 commas. That includes ignored columns and the header, and a real note of that shape.
-**Other cells of several lines are accepted,** so quotes can still hide a row if they take in fewer
-commas. That can happen if the row lacks some cells, or if a quote opens in the header and closes in an
-earlier column of the only row, whose other cells then become headings.
+A file has one or more versions, and each has its own nutrients. Indentation is optional, and a
+name or wording with spaces goes in straight double quotes. A `#` starts a comment, unless it's
+between quotes or joined to the word before it, as in `Rev#2`.
 
-In either file, a row is also wrong if its food or portion begins or ends with an invisible character,
-once the ordinary spaces, tabs and line breaks around it are dropped. The message gives its code, such
-as `U+00A0`. The invisible characters are Unicode's white space, the zero-width U+200B to U+200D, U+2060
-and U+FEFF, the soft hyphen U+00AD, and the direction marks U+061C, U+200E, U+200F, U+202A to U+202E
-and U+2066 to U+2069. **No others count, and inside a name they have to match exactly.** So `oat bar`
-with a no-break space is still another food than `oat bar` with an ordinary one.
+A nutrient has one or more `amount` lines, and one `reference` line. That gives the daily reference
+amount, and whether the percentage is worked out from the `exact` amount or the `declared` one.
+`percent` lines then say how to print the percentage, with the same ranges and rules as amounts. For
+a nutrient with no percentage, write `reference none`.
 
-If any row is wrong or lacks a rule, it lists those rows on standard error and prints no values. The
-list ends at a wrong header, a quote that isn't valid CSV or a lone CR, since the rows after it can't be
-read. It exits with 1 for a mistake in the tables, the version or the amounts, with 2 for a wrong
-command line or a file that it can't read as UTF-8 text, and with 3 if its output was lost.
+| Range | The unrounded number is |
+|-|-|
+| `from 5`, `above 5` | 5 or more, more than 5 |
+| `through 5`, `below 5` | 5 or less, less than 5 |
+| `from 2 below 5` | between two ends, the lower first |
+| `any` | anything |
+
+Ranges may not overlap. They may leave a gap, and a number that falls in it is an error.
+
+| Rule | It prints |
+|-|-|
+| `nearest 0.5 ties up` | the nearest multiple of 0.5, or the larger one in a tie |
+| `nearest 0.5 ties down` | the same, but the smaller one in a tie |
+| `nearest 0.5 ties even` | the same, but in a tie the one that's an even number of steps |
+| `up to 0.5`, `down to 0.5` | the multiple of 0.5 at or above the number, or at or below it |
+| `fixed 0` | that number |
+| `say "less than 1 g"` | those words, with no unit added |
+| `say "less than 1 g" counts as 1` | the same, and a percentage on the declared basis uses 1 |
+
+There's no default for ties or for the basis. A rounded number has as many decimal places as its
+step, so a step of 0.5 prints `2.0 g`. End the rule with `trim` to get `2 g`.
+
+A table is followed as written, even where its wording is untrue or its ranges disagree with each
+other. `amount any -> say "less than 0.1 g"` prints that for 50 g. With `below 5 -> up to 2` and
+`from 5 -> down to 1`, 4.9 g prints as 6 g and 5 g as 5 g.
+
+## The sheet of amounts
+
+The command reads the sheet from standard input if you name no file. It needs the columns `food`,
+`nutrient`, `amount` and `unit`, and other columns are ignored, apart from `per`. An amount is a decimal
+of any length, such as `2.25`, or a fraction, such as `10/3`.
+
+An amount in `g`, `mg`, `mcg` or `µg` (with either Unicode µ) is converted exactly to its nutrient's
+unit, if that's also one of these. Ranges and steps apply to the converted amount, and the label shows
+the table's unit. Any other unit, such as `kg`, `IU` or `MG`, has to match exactly. So does the unit of
+a table's reference, which is never converted.
 
 ## From lab results to a label
 
@@ -86,25 +131,7 @@ and percentage. So the box has 3 g of fat, though each of its servings shows 0 g
 
 A size is a number above 0, written as an amount is, then spaces, then a measure. That's a weight (`g`,
 `kg`), a volume (`ml`, `mL`, `l`, `L`) or the exact name of one of the food's portions, which in the
-portions file has to be on an earlier row. `per` is a size too.
-
-A measure can't begin with a digit from 0 to 9, a point or a fraction character (U+00BC to U+00BE and
-U+2150 to U+215E). So `1 1/2 cup`, `1 ½ cup` and `1 100 g` are invalid. Write one number, as in
-`1.5 cup` or `3/2 cup`. A portion may have such a name, and gets its label, but can't be a measure, so
-`4 6-pack` is invalid too. **Any other character can begin a measure,** even a superscript or a
-full-width digit.
-
-Without `--portions`, a header with a `per` column, in any case, is wrong, whatever its rows hold.
-**Only that heading counts.** A column such as `per 100 g` or `basis` is ignored, and the amounts are
-then taken for a serving's.
-
-A portion's row is wrong if its food or portion is blank, if it repeats one, if it's named as one of
-those units or if its size is invalid. Those rows are listed under the portions file's name, the
-command exits with 1, and the amounts aren't checked. A food with no amounts prints nothing.
-
-An amount's row is also wrong if its `per` is invalid or its food has no portion. So is one where a
-portion lacks a rule, or is a volume while `per` is a weight, or the reverse. The message then names
-the first such portion.
+portions file has to be on an earlier row. `per` is a size too. A food with no amounts prints nothing.
 
 100,000 results with 20,000 portions take about a second. Nothing is rounded early, so very long
 numbers are slow. If thousands of portions are each 1.001 of the one before, their sizes have tens of
@@ -180,121 +207,93 @@ values = rules.version("2020").declare("fat", result)  // 0 g and 0%
 
 If the amounts below a limit get different labels, `declare` fails with `MissingRule.for_limit`.
 
-## The table format
+## What's refused
 
-    version 2020
-      nutrient "dietary fiber" in g
-        amount below 0.5        -> fixed 0
-        amount from 0.5 below 1 -> say "less than 1 g" counts as 1
-        amount from 1           -> nearest 1 ties up
-        reference 28 g basis declared
-        percent any -> nearest 1 ties even
-
-A file has one or more versions, and each has its own nutrients. Indentation is optional, and a
-name or wording with spaces goes in straight double quotes. A `#` starts a comment, unless it's
-between quotes or joined to the word before it, as in `Rev#2`.
-
-A nutrient has one or more `amount` lines, and one `reference` line. That gives the daily reference
-amount, and whether the percentage is worked out from the `exact` amount or the `declared` one.
-`percent` lines then say how to print the percentage, with the same ranges and rules as amounts. For
-a nutrient with no percentage, write `reference none`.
-
-| Range | The unrounded number is |
+| Exit code | Meaning |
 |-|-|
-| `from 5`, `above 5` | 5 or more, more than 5 |
-| `through 5`, `below 5` | 5 or less, less than 5 |
-| `from 2 below 5` | between two ends, the lower first |
-| `any` | anything |
+| 0 | The values were printed. |
+| 1 | There's a mistake in the tables, the version, the portions or the amounts. |
+| 2 | The command line is wrong, or a file can't be read as UTF-8 text. |
+| 3 | The output was lost. |
 
-Ranges may not overlap. They may leave a gap, and a number that falls in it is an error.
+Wrong rows are listed on standard error, under their file's name. The list ends at a wrong header, a
+quote that isn't valid CSV or a lone CR, since the rows after it can't be read. If the portions file is
+wrong, the amounts aren't checked. Blank rows are skipped.
 
-| Rule | It prints |
+A header is wrong if it lacks a column or gives a heading twice. Without `--portions`, it's also wrong
+if it has a `per` column, in any case, whatever its rows hold.
+
+| In | A row is wrong if |
 |-|-|
-| `nearest 0.5 ties up` | the nearest multiple of 0.5, or the larger one in a tie |
-| `nearest 0.5 ties down` | the same, but the smaller one in a tie |
-| `nearest 0.5 ties even` | the same, but in a tie the one that's an even number of steps |
-| `up to 0.5`, `down to 0.5` | the multiple of 0.5 at or above the number, or at or below it |
-| `fixed 0` | that number |
-| `say "less than 1 g"` | those words, with no unit added |
-| `say "less than 1 g" counts as 1` | the same, and a percentage on the declared basis uses 1 |
+| Any CSV file | It has too many or too few cells, or may hold joined rows. |
+| | Its food is blank. A food is never taken from the row above, so unmerge merged cells. |
+| | Its food or portion begins or ends with an invisible character. |
+| | An earlier row has the same food, and the same nutrient or portion. |
+| Amounts or lab results | It may have a split amount, or its amount is invalid. |
+| | The version lacks its nutrient, or its unit can't be converted. |
+| | No range covers its amount or its percentage, or its wording needs a `counts as` and has none. |
+| | It's a limit, and the amounts below it don't all get one label. |
+| Lab results | Its `per` is invalid, or its food has no portion. |
+| | One of the food's portions can't be labeled, or is a volume while `per` is a weight, or the reverse. The message names the first such portion. |
+| Portions | Its portion is blank or has the name of a size's unit, or its size is invalid. |
 
-There's no default for ties or for the basis. A rounded number has as many decimal places as its
-step, so a step of 0.5 prints `2.0 g`. End the rule with `trim` to get `2 g`.
+Five of these checks guard against slips that would spoil a label without warning, and each has a limit.
 
-A table is followed as written, even where its wording is untrue or its ranges disagree with each
-other. `amount any -> say "less than 0.1 g"` prints that for 50 g. With `below 5 -> up to 2` and
-`from 5 -> down to 1`, 4.9 g prints as 6 g and 5 g as 5 g.
+**Split amounts.** A comma in an amount, as in `1,200` or `1,5`, splits it into two cells. So if the
+heading directly after `amount` is blank, a row with text in that column is wrong. If a named column
+follows `amount`, the sheet can't show this slip. Under `food,nutrient,unit,amount,note`, the row
+`soup,sodium,mg,1,200` is read as 1 mg, with the note 200.
+
+**Joined rows.** Two stray quotes, such as hand-typed ditto marks, make one cell of all that's between
+them. So in a file with N headings, a row is wrong if any one cell has both a line feed and at least
+N − 1 commas. That includes ignored columns and the header, and a real note of that shape. Other cells
+of several lines are accepted, so quotes can still hide a row if they take in fewer commas. That can
+happen if the row lacks some cells, or if a quote opens in the header and closes in an earlier column of
+the only row, whose other cells then become headings.
+
+**Invisible characters.** The ends of a name are checked once the ordinary spaces, tabs and line breaks
+around it are dropped, and the message gives the character's code, such as `U+00A0`. The invisible
+characters are Unicode's white space, the zero-width U+200B to U+200D, U+2060 and U+FEFF, the soft hyphen
+U+00AD, and the direction marks U+061C, U+200E, U+200F, U+202A to U+202E and U+2066 to U+2069. No others
+count, and inside a name they have to match exactly. So `oat bar` with a no-break space is still another
+food than `oat bar` with an ordinary one.
+
+**Sizes with two numbers.** A measure can't begin with a digit from 0 to 9, a point or a fraction
+character (U+00BC to U+00BE and U+2150 to U+215E). So `1 1/2 cup`, `1 ½ cup` and `1 100 g` are invalid.
+Write one number, as in `1.5 cup` or `3/2 cup`. A portion may have such a name, and gets its label, but
+can't be a measure, so `4 6-pack` is invalid too. Any other character can begin a measure, even a
+superscript or a full-width digit.
+
+**`per` without portions.** Only that heading counts. A column such as `per 100 g` or `basis` is
+ignored, and the amounts are then taken for a serving's.
 
 ## What's proved, and what's tested
 
-The rules below are proved for every amount, every sheet and all tables, with these limits:
+These rules are proved for every amount, every sheet and all tables:
 
-- They start from the tables in memory. Reading your table file is only tested.
-- They go by what each cell says, so they can't catch a slip that leaves a sheet valid. Examples are
-  `1,200` before a named column, and a misspelled food in a portions file.
+- **Numbers.** An amount, a limit or a size is read as exactly what it says, and other text is refused.
+  Converting it and scaling it to a portion are exact, and never take a weight for a volume, or the
+  reverse.
+- **Rounding.** An amount or a percentage gets the rule of the one range that its unrounded value is in.
+  It's rounded once, with your step and your ties, and is printed as exactly that figure. The percentage
+  comes from the basis that your version names.
+- **Limits.** A limit is accepted just if every amount below it gets one label, and it gets that label.
+- **Equal amounts.** One quantity gets the same values however it's written, as with 1/2 g and 500 mg.
+- **Sheets.** The output has the values for each of your rows, or for each portion and each of its
+  food's rows, in order, and no others. A sheet or a portions file is refused if it has a fault from
+  [What's refused](#whats-refused) or isn't valid CSV, and never otherwise.
+- **The command.** It prints at most one sheet, and only from the files and the version that you named.
+  Apart from `--help`, it exits with 0 only after writing that sheet.
+
+The proofs stop at these points:
+
+- They start from the tables in memory.
+- They go by what each cell says, so they can't catch a slip that leaves a sheet valid, such as a
+  misspelled food in a portions file.
+- Putting a size's fraction in lowest terms is checked on every call instead, and would stop the program
+  if it went wrong.
 - They don't rule out a crash, such as running out of memory.
 - They rely on what Stet's own libraries claim, including their definition of CSV.
-
-**One amount**
-
-- An amount's text is read as exactly the number or the limit that it says, and any other text is
-  refused.
-- Looking up a version gives the one with that name.
-- An amount in `g`, `mg`, `mcg` or `µg` is converted exactly to its nutrient's unit, if that's also one
-  of these, before a range is picked. No other unit is converted.
-- No number is in two ranges. An amount or a percentage gets the rule of the range that its unrounded
-  value is in.
-- A number is rounded once, from its exact value, to the multiple of the step that its rule and its
-  ties call for. One rounding rule never changes a multiple of its step, and never rounds a larger
-  number to a smaller figure.
-- Before it's rounded, a percentage is exactly 100 × the amount ÷ the reference. That amount is the
-  exact one or the declared one, as the version says. Declared wording stands for its `counts as`
-  number. So on the declared basis, the same declared amount of a nutrient gets the same percentage.
-- A figure is printed as exactly its number, followed by its unit or %. It has all of its decimal
-  places, or with `trim` no zero at their end. Wording is printed unchanged.
-- An exact amount is refused if the version lacks its nutrient, its unit can't be converted, no range
-  covers it or its percentage, or its wording needs a `counts as` and has none. It's never refused
-  otherwise.
-- A limit is converted as an amount is. It's accepted if every amount below it, including 0, gets the
-  same label, and is refused otherwise. It gets that label, so whatever the food really has below the
-  limit, its exact amount would print the same, with the same percentage.
-- Equal amounts of a nutrient, such as 1/2 g and 500 mg, get the same values or are both refused. So do
-  equal limits.
-
-**Portions**
-
-- A portions file gives one portion for each row that isn't blank, in order, with exactly the size
-  that the row says. One step, putting a size's fraction in lowest terms, is checked on every call
-  instead, and would stop the program if it went wrong.
-- A size, including `per`, is refused if its measure begins with a digit from 0 to 9, a point or one of
-  the fraction characters above.
-- No food or portion that's accepted begins or ends with one of the invisible characters above.
-- A portions file is refused if its CSV, its header or a row is wrong, and never otherwise.
-- A portion's amount or limit is exactly amount × the portion's size ÷ per. A weight is never taken for
-  a volume, or the reverse.
-- Results that say the same, such as 1 g per 100 g and 10 g per 1 kg, give equal amounts in portions of
-  equal size. So do limits that say the same.
-
-**Sheets and the command**
-
-- The output has one row for each row of yours that isn't blank, in order, with the values for that
-  row's own food, nutrient, amount and unit. Names and units are case-sensitive.
-- With portions, the output has each portion in order. Each has a row for each of its food's results,
-  in order, with the values for that portion's own exact amount or limit.
-- A whole sheet is refused if its CSV or its header is wrong, or if a row that isn't blank has one of
-  these faults. It's never refused otherwise.
-  - It has too many or too few cells, or text under a blank heading directly after `amount`.
-  - One of its cells has a line feed and at least N − 1 commas, where there are N headings. Such a cell
-    also refuses a header or a portions file.
-  - Its food is empty, or begins or ends with one of the invisible characters above.
-  - An earlier row has the same food and nutrient.
-  - Its amount or limit is refused, as above. With portions, that's judged for each of the food's
-    portions.
-  - With portions, its `per` is invalid, its food has no portion, or one of the food's portions is a
-    weight while `per` is a volume, or the reverse.
-- If a sheet has a `per` column, its amounts are scaled by it, or the sheet is refused.
-- The command prints at most one sheet, and only from the tables, version, amounts and portions that
-  you named. Apart from `--help`, it exits with 0 only after writing that sheet.
 
 The rest is only tested:
 
@@ -307,11 +306,8 @@ The rest is only tested:
 - **The command line.** That covers which argument is which, and that the command does print a sheet
   when nothing is wrong.
 
-A separate, slow model checks generated tables from their text to the printed sheet. Each nutrient's
-amounts and percentages have up to four ranges, with gaps. It tries decimals and fractions on and
-beside each boundary and tie of the amounts, does the same for percentages on either basis, and tries
-sheets that mix foods, nutrients, units, extra columns and wrong rows. Its sweeps stop by 16 units or
-16%. It also tries conversions between weights, limits on and beside the highest that has one label,
-and lab results for up to 12 rows of portions. Scripts run the built command on a million rows, on an
-amount with a million decimal places, and on 100,000 lab results with 20,000 portions, each as exact
-amounts and as limits.
+The tests compare the library with a separate, slow model, from the text of generated tables to the
+printed sheet. They try amounts on and beside each boundary and tie up to 16 units or 16%, with up to
+four ranges, as well as converted units, limits, portions and wrong rows. Scripts run the built command
+on a million rows, on an amount with a million decimal places, and on 100,000 lab results with 20,000
+portions. To check it all, run `stet prove --thorough` and then `stet test --thorough --scripts`.

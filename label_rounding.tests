@@ -1,5 +1,13 @@
 const sample: Str = embed "examples/tables.txt"
 
+const first_table: Str = embed "examples/first_table.txt"
+const first_amounts: Str = embed "examples/first_amounts.csv"
+
+test "the first label that README.md shows" {
+  expect declare_sheet(read_tables(first_table).version("2020"), first_amounts)
+    == "food,nutrient,declared,percent\noat bar,fat,2.5 g,3%\nsoup,fat,0 g,0%\n"
+}
+
 test "the call that README.md shows" {
   rules = read_tables(sample)
   quantity = Fraction.read("2.25") else panic("that's a number")
