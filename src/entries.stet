@@ -59,6 +59,9 @@ pub fn Entries.of(sheet: Str, kind: SheetKind) -> Entries fails Problem {
 
   if has_repeat(headings) { fail csv_problem(line, :duplicate_column) }
   names = kind.headings()
+
+  // Without this, the step about `columns` below takes a long search.
+  prove every at, name in names { name == needed_headings(kind)[at] }
   columns = columns_named(names, headings, line)
 
   if kind.refuses_per and headings.has("per") {
