@@ -33,7 +33,7 @@ pub fn declare(version: Version, sheet: Str) -> Text {
   output.into_text()
 }
 
-fn declared_row(version: Version, entry: Entry) -> List<Text> {
+fn declared_row(version: Version, entry: Entry) -> [Text; 4] {
   proved require entry.kind == :amounts
   claim succeeds == can_declare_row(version, entry.row(), amount_value(amount_in(entry.row())))
   claim if succeeds {
